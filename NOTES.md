@@ -1,0 +1,23 @@
+# Notes
+
+## Open questions about the spec
+- **May a snipped hole be covered again?** If so, a player could snip and refill one square for
+  ever, and the game would never end. So a molehill comes up in each snipped square, and is an
+  obstacle from then on. The holes that unfoldings repeat are plain meadow, which anyone may cover.
+- **How many snips is "even after snipping"?** Any number. So a player is in the game for as long as
+  their cloth touches open meadow. Two passes couldn't end the game under that rule, so there's no
+  passing, and the last pockets of meadow can cost more squares to snip than they win.
+- **What are "a straight edge" and "the chosen strip"?** An edge runs from one corner of the blanket
+  to another on the same line, and may bridge notches. The strip is as wide as the edge, and the
+  player chooses how deep it is.
+
+## Rules that must always hold
+1. My new cloth is an exact mirror image of the strip that I chose, holes and all.
+2. Nobody's cloth ever lands on a steeple, a pond, a molehill or other cloth, or off the map.
+3. An unfolding happens whole or not at all. If it's refused, I lose nothing, not even my turn, and
+   one that fits is never refused.
+4. A snip takes one square of my own cloth, and one turn.
+5. The game never ends, and I'm never skipped, while I could still unfold, even if I'd have to snip
+   first. And every game does end.
+6. Whoever covers the most meadow wins.
+7. I can preview every unfolding that's open to me, and what I see is what I get.
