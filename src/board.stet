@@ -1,18 +1,18 @@
 // What lies on each square of the map, and the moves that change it.
-import ./geometry { Edge, Square, Strip, map_height, map_width }
+import ./geometry { Direction, Edge, Square, Strip, map_height, map_width }
 
 pub type Player = you | rival
 
 // The check that's woven into the cloth. It only serves to make the reflections visible.
 pub type Shade = pale | middle | deep
 
-pub type Ground = meadow | steeple | pond | cloth(Player, Shade) | off_map
+pub type Ground = meadow | steeple | pond | molehill | cloth(Player, Shade) | off_map
 
 pub fn Ground.is_cloth_of(self, player: Player) -> Bool {
   self is :cloth(owner, _) and owner == player
 }
 
-pub type Refusal = not_an_edge | blocked
+pub type Refusal = not_an_edge | blocked | not_own_cloth
 
 const area = map_width * map_height
 
@@ -99,4 +99,97 @@ pub fn Board.unfold(edit self, player: Player, strip: Strip) {
     source = strip.edge.reflect(square)
     @at(if @lifts(player, strip, source) { source } else { square })
   })
+}
+
+// A molehill comes up through the hole. If the square could be covered again, the game could go on
+// for ever.
+pub fn Board.snip(edit self, player: Player, hole: Square) {
+  claim succeeds == (old self).at(hole).is_cloth_of(player)
+  claim if fails { self == old self }
+  claim if succeeds {
+    every square: Square {
+      @at(square) == if square == hole { :molehill } else { (old self).at(square) }
+    }
+  }
+
+  if not @at(hole).is_cloth_of(player) { fail Refusal.not_own_cloth }
+  @squares[hole.y * map_width + hole.x] = :molehill
+}
+
+// Whether this is the player's cloth, with open meadow next to it in this direction.
+pub fn Board.borders_meadow(self, player: Player, square: Square, direction: Direction) -> Bool {
+  @at(square).is_cloth_of(player) and @at(square.step(direction)) == :meadow
+}
+
+fn Board.is_on_frontier(self, player: Player, square: Square) -> Bool {
+  claim result == any direction: Direction { @borders_meadow(player, square, direction) }
+
+  Direction.all.any(direction => @borders_meadow(player, square, direction))
+}
+
+// Whether the player could still unfold, after as many snips as it takes. The two proofs below show
+// that this comes down to having cloth beside open meadow.
+pub fn Board.has_room(self, player: Player) -> Bool {
+  claim result == any square: Square { @is_on_frontier(player, square) }
+
+  for y in 0..map_height {
+    invariant every square: Square {
+      if square.y < y { not @is_on_frontier(player, square) }
+    }
+
+    for x in 0..map_width {
+      invariant every square: Square {
+        if square.y == y and square.x < x { not @is_on_frontier(player, square) }
+      }
+
+      if @is_on_frontier(player, Square { x, y }) { return true }
+    }
+  }
+
+  false
+}
+
+// Whether `after` is `before` with any number of holes snipped in either blanket.
+spec fn is_snipped_from(after: Board, before: Board) -> Bool {
+  every square: Square {
+    after.at(square) == before.at(square)
+      or (before.at(square) is :cloth(_, _) and after.at(square) == :molehill)
+  }
+}
+
+// Without room, no amount of snipping lets a player unfold.
+pub proof fn snipping_makes_no_room(board: Board, snipped: Board, player: Player, strip: Strip) {
+  require not board.has_room(player), is_snipped_from(snipped, board)
+  claim snipped.refusal(player, strip) is not none
+
+  corner = strip.edge.behind(strip.edge.first, 0)
+  prove not board.borders_meadow(player, corner, strip.edge.facing)
+  prove if snipped.has_edge(player, strip.edge) { snipped.snags(player, strip, corner) }
+}
+
+// With room, two snips are enough. They go on each side of a square that has meadow ahead of it,
+// which then unfolds by itself.
+pub proof fn two_snips_free_a_square(board: Board, snipped: Board, player: Player, edge: Edge) {
+  require edge.first == edge.last
+  require board.borders_meadow(player, edge.behind(edge.first, 0), edge.facing)
+  require every square: Square {
+    is_beside = square == edge.behind(edge.first - 1, 0) or square == edge.behind(edge.first + 1, 0)
+    ground = board.at(square)
+    snipped.at(square) == if is_beside and ground.is_cloth_of(player) { :molehill } else { ground }
+  }
+
+  claim snipped.refusal(player, Strip { edge, depth: 1 }) is none
+
+  strip = Strip { edge, depth: 1 }
+  freed = edge.behind(edge.first, 0)
+  prove snipped.at(freed).is_cloth_of(player) and snipped.at(edge.reflect(freed)) == :meadow
+  left = edge.behind(edge.first - 1, 0)
+  right = edge.behind(edge.first + 1, 0)
+  prove snipped.at(left) == :molehill or snipped.at(left) == board.at(left)
+  prove snipped.at(right) == :molehill or snipped.at(right) == board.at(right)
+  prove not snipped.at(left).is_cloth_of(player) and not snipped.at(right).is_cloth_of(player)
+  prove snipped.has_edge(player, edge)
+  prove every square: Square {
+    if strip.has(square) { square == freed }
+  }
 }

@@ -42,7 +42,7 @@ test "an edge has to run from corner to corner of the player's own cloth" {
 }
 
 test "an obstacle or other cloth may fall in a gap" {
-  thing = each("^", "~", "R", "c")
+  thing = each("^", "~", "o", "R", "c")
   expect unfolded(["a.b.{thing}."], strip_of(:east, 3, 0, 0, depth: 3)) == sketch(["a.bb{thing}a"])
 }
 
@@ -52,7 +52,7 @@ test "what shows through a hole isn't copied" {
 }
 
 test "one blocked square refuses the whole unfolding" {
-  before = sketch(["aa..", "aa.{each("^", "~", "R", "c")}"])
+  before = sketch(["aa..", "aa.{each("^", "~", "o", "R", "c")}"])
   var board = copy before
   expect board.unfold(:you, strip_of(:east, 2, 0, 1, depth: 2)) fails :blocked
   expect board == before
@@ -62,4 +62,33 @@ test "cloth can't hang over the map's edge" {
   expect unfolded([".aa"], strip_of(:west, 1, 0, 0, depth: 2)) fails :blocked
   expect unfolded(["aa"], strip_of(:north, 0, 0, 1, depth: 1)) fails :blocked
   expect unfolded([".".repeat(23) + "aa.", "."], strip_of(:east, 25, 0, 0, depth: 2)) fails :blocked
+}
+
+test "a snipped hole is repeated, and can be put over a steeple" {
+  var board = sketch(["aaa...", "aaa.^.", "aaa..."])
+  strip = strip_of(:east, 3, 0, 2, depth: 3)
+  expect board.unfold(:you, strip) fails :blocked
+  board.snip(:you, Square { x: 1, y: 1 })
+  board.unfold(:you, strip)
+  expect board == sketch(["aaaaaa", "aoaa^a", "aaaaaa"])
+}
+
+test "a snipped hole stays open, but its reflection can be covered" {
+  var board = sketch(["aaa..."])
+  board.snip(:you, Square { x: 1, y: 0 })
+  expect board.unfold(:you, strip_of(:east, 1, 0, 0, depth: 1)) fails :blocked
+  board.unfold(:you, strip_of(:east, 3, 0, 0, depth: 3))
+  expect board == sketch(["aoaa.a"])
+  board.unfold(:you, strip_of(:east, 4, 0, 0, depth: 1))
+  expect board == sketch(["aoaaaa"])
+}
+
+test "only the player's own cloth can be snipped" {
+  var board = sketch([".^~oRa"])
+  expect board.snip(:you, Square { x: each(-1, 0, 1, 2, 3, 4, 31), y: 0 }) fails :not_own_cloth
+}
+
+test "a player has room if their cloth touches meadow, and not just at a corner" {
+  expect sketch(["a^", "a.", "a^"]).has_room(:you)
+  expect not sketch(["aR", "^."]).has_room(:you) and sketch(["aR", "^."]).has_room(:rival)
 }

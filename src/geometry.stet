@@ -15,6 +15,10 @@ pub table Direction | dx: Int | dy: Int {
   west              | -1      | 0
 }
 
+pub fn Square.step(self, direction: Direction) -> Square {
+  Square { x: @x + direction.dx, y: @y + direction.dy }
+}
+
 // Grid line n runs between columns n - 1 and n, or between those rows.
 pub type Line = Int where 0 <= it <= map_width
 

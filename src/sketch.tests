@@ -5,6 +5,7 @@ import ./geometry { Direction, Depth, Edge, Lane, Line, Strip }
 table ground_of(symbol: u8) -> Ground {
   '.'  => :meadow
   '^'  => :steeple
+  'o'  => :molehill
   'a'  => :cloth(:you, :pale)
   'b'  => :cloth(:you, :middle)
   'c'  => :cloth(:you, :deep)
