@@ -29,6 +29,36 @@ pub fn Board.at(self, square: Square) -> Ground {
   if square.is_on_map() { @squares[square.y * map_width + square.x] } else { :off_map }
 }
 
+// The number of squares of meadow that the player's blanket covers.
+pub fn Board.score(self, player: Player) -> Size {
+  @squares.count(ground => ground.is_cloth_of(player))
+}
+
+// A square of meadow can be covered once, and then snipped once.
+spec fn uses_left(ground: Ground) -> Int {
+  if ground is :meadow { 2 } else if ground is :cloth(_, _) { 1 } else { 0 }
+}
+
+// Every move lowers this, so no game goes on for ever.
+pub spec fn Board.most_moves_left(self) -> Int {
+  claim result >= 0
+
+  @squares.sum(uses_left)
+}
+
+proof fn fewer_uses_left(before: [Ground], after: [Ground], changed: Int) {
+  require before.size == after.size
+  require every index in 0..before.size { uses_left(after[index]) <= uses_left(before[index]) }
+  claim after.sum(uses_left) <= before.sum(uses_left)
+  claim if 0 <= changed < before.size and uses_left(after[changed]) < uses_left(before[changed]) {
+    after.sum(uses_left) < before.sum(uses_left)
+  }
+
+  if before.size > 0 {
+    fewer_uses_left(before[..before.size - 1], after[..after.size - 1], changed)
+  }
+}
+
 // Whether the player's blanket ends at the edge's line in this lane.
 pub fn Board.has_hem(self, player: Player, edge: Edge, lane: Int) -> Bool {
   @at(edge.behind(lane, 0)).is_cloth_of(player) and not @at(edge.ahead(lane, 0)).is_cloth_of(player)
@@ -94,11 +124,26 @@ pub fn Board.unfold(edit self, player: Player, strip: Strip) {
     if (old self).at(square) != :meadow { @at(square) == (old self).at(square) }
   }
 
+  claim if succeeds { @most_moves_left() < (old self).most_moves_left() }
+
   if @refusal(player, strip) is some(reason) { fail reason }
   self = Board.new(square => {
     source = strip.edge.reflect(square)
     @at(if @lifts(player, strip, source) { source } else { square })
   })
+
+  // The square in front of the edge's first corner is always covered.
+  spec corner = strip.edge.behind(strip.edge.first, 0)
+  spec covered = strip.edge.reflect(corner)
+  prove (old self).lifts(player, strip, corner) and not (old self).snags(player, strip, corner)
+  prove (old self).at(covered) == :meadow and @at(covered).is_cloth_of(player)
+  prove every index in 0..area {
+    uses_left(@squares[index]) <= uses_left((old self).squares[index])
+  } by {
+    prove not (old self).snags(player, strip, strip.edge.reflect(square_at(index)))
+  }
+
+  proof fewer_uses_left((old self).squares, @squares, covered.y * map_width + covered.x)
 }
 
 // A molehill comes up through the hole. If the square could be covered again, the game could go on
@@ -111,6 +156,8 @@ pub fn Board.snip(edit self, player: Player, hole: Square) {
       @at(square) == if square == hole { :molehill } else { (old self).at(square) }
     }
   }
+
+  claim if succeeds { @most_moves_left() < (old self).most_moves_left() }
 
   if not @at(hole).is_cloth_of(player) { fail Refusal.not_own_cloth }
   @squares[hole.y * map_width + hole.x] = :molehill

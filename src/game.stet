@@ -1,0 +1,68 @@
+// Whose turn it is, when the game ends, and who wins.
+import ./board { Board, Player }
+import ./geometry { Square, Strip }
+
+pub type Move = unfold(Strip) | snip(Square)
+pub type Outcome = won_by(Player) | drawn
+
+pub table opponent(player: Player) -> Player {
+  :you   => :rival
+  :rival => :you
+}
+
+// `turn` is none once the game is over.
+pub type Game { pub readonly board: Board, pub readonly turn: Player? }
+  // The game is over exactly when neither player could unfold, even after snipping.
+  claim (@turn is none) == (not @board.has_room(:you) and not @board.has_room(:rival))
+
+  // Nobody is given a turn that they can't use.
+  claim if @turn is some(player) { @board.has_room(player) }
+
+// It's `due`'s turn, unless they have no room left.
+fn next_turn(board: Board, due: Player) -> Player? {
+  if board.has_room(due) {
+    due
+  } else if board.has_room(opponent(due)) {
+    opponent(due)
+  } else {
+    none
+  }
+}
+
+pub fn Game.new(take board: Board) -> Game {
+  turn = next_turn(board, :you)
+  Game { board, turn }
+}
+
+// Makes a move for the player whose turn it is.
+pub fn Game.play(edit self, move: Move) {
+  require @turn is not none
+
+  // A refused move costs nothing, not even the turn.
+  claim if fails { self == old self }
+
+  // A player who has room is never skipped.
+  claim if succeeds and old @turn == :you and @board.has_room(:rival) { @turn == :rival }
+  claim if succeeds and old @turn == :rival and @board.has_room(:you) { @turn == :you }
+
+  claim if succeeds { @board.most_moves_left() < (old @board).most_moves_left() }
+
+  player = @turn else panic("the game is over")
+  match move {
+    :unfold(strip) => @board.unfold(player, strip)
+    :snip(hole) => @board.snip(player, hole)
+  }
+
+  @turn = next_turn(@board, opponent(player))
+}
+
+// Returns none while the game is still going.
+pub fn Game.outcome(self) -> Outcome? {
+  claim (result is none) == (@turn is not none)
+  claim if result is :won_by(winner) { @board.score(winner) > @board.score(opponent(winner)) }
+  claim if result is :drawn { @board.score(:you) == @board.score(:rival) }
+
+  if @turn is not none { return none }
+  lead = @board.score(:you) - @board.score(:rival)
+  if lead > 0 { :won_by(:you) } else if lead < 0 { :won_by(:rival) } else { :drawn }
+}
