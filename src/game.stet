@@ -29,8 +29,8 @@ fn next_turn(board: Board, due: Player) -> Player? {
   }
 }
 
-pub fn Game.new(take board: Board) -> Game {
-  turn = next_turn(board, :you)
+pub fn Game.new(take board: Board, first: Player = :you) -> Game {
+  turn = next_turn(board, first)
   Game { board, turn }
 }
 
