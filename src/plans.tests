@@ -1,7 +1,5 @@
-import ./positions { every_unfolding, game_after, squares_that_differ }
+import ./positions { Moves, every_unfolding, game_after, squares_that_differ }
 import ./sketch { sketch, strip_of }
-
-type Moves = Int where 0 <= it <= 120
 
 test "a plan snips the square that would land on a steeple" {
   found = all(sketch(["aa..", "aa.^"]), :you, 2)

@@ -6,6 +6,9 @@ import ./game { Game }
 import ./geometry { Direction, Edge, Square, Strip }
 import ./plans
 
+// Enough to reach the end of most random games.
+pub type Moves = Int where 0 <= it <= 120
+
 // Plays up to this many moves at random.
 pub fn game_after(seed: u16, moves: Int) -> Game {
   var game = Game.new(County.new(seed).board), rng = random.new(seed)

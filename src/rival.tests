@@ -1,9 +1,7 @@
 import ./county { County }
 import ./game { Move }
-import ./positions { game_after }
+import ./positions { Moves, game_after }
 import ./sketch { sketch, strip_of }
-
-type Moves = Int where 0 <= it <= 120
 
 fn chosen_move(rows: [Str], skill: Skill) -> Move? {
   choose_plan(sketch(rows), :rival, skill)?.first_move()

@@ -1,0 +1,55 @@
+// The strips that a player can point at, and what each would do.
+import ./board { Board, Player }
+import ./geometry { Depth, Edge, Square, Strip }
+import ./plans { cloth_behind, greatest_depth, stretches }
+
+// The strip's squares of cloth. Those that are `clear` would land on open meadow, and `snags`
+// wouldn't.
+pub data Preview { clear: List<Square> = [], snags: List<Square> = [] }
+
+pub fn preview(board: Board, player: Player, strip: Strip) -> Preview {
+  var found = Preview {}
+  for distance in 0..strip.depth {
+    for square in cloth_behind(board, player, strip.edge, distance) {
+      if board.snags(player, strip, square) {
+        found.snags.push(square)
+      } else {
+        found.clear.push(square)
+      }
+    }
+  }
+
+  found
+}
+
+// The strips behind one of the player's edges, thinnest first. Each has more cloth than the last.
+pub fn strips_behind(board: Board, player: Player, edge: Edge) -> List<Strip> {
+  var strips = List<Strip>()
+  for distance in 0..greatest_depth(edge) {
+    if not cloth_behind(board, player, edge, distance).is_empty() {
+      strips.push(Strip { edge, depth: Depth(distance + 1) })
+    }
+  }
+
+  strips
+}
+
+// A strip for each of the player's edges that has some meadow in front of it, with the largest
+// unfolding first. It's the deepest that fits, or the thinnest if none does. Edges that are refused
+// come last, and are listed so that the player can see what to snip.
+pub fn choices(board: Board, player: Player) -> List<Strip> {
+  var found = List<(Strip, Int)>()
+  for edge in stretches(board, player, (line, lane) => board.has_hem(player, line, lane)) {
+    var best = Strip { edge, depth: 1 }, size = 0
+    if preview(board, player, best).clear.is_empty() { continue }
+    for strip in strips_behind(board, player, edge) {
+      Preview { clear, snags } = preview(board, player, strip)
+      if not snags.is_empty() { break }
+      (best, size) = (strip, clear.size)
+    }
+
+    found.push((best, size))
+  }
+
+  found.sorted_by(((_, size)) => -size).map(((strip, _)) => strip)
+}
