@@ -1,11 +1,124 @@
 // The state of the interface, and what the user can do to it. This module knows nothing about the
 // screen or the keys.
+import ./aim
+import ./board { Player }
 import ./county { County }
-import ./game { Game }
+import ./game { Game, Move }
+import ./geometry { Depth, Direction, Strip }
+import ./rival { Skill }
 
-pub type App { pub readonly county: County, pub readonly game: Game }
+pub type Phase =
+  // The user is looking at what this strip would do.
+  | aiming(Strip)
+  // The computer has chosen a move, and has been showing it for this many beats.
+  | watching(Player, Move, Int)
+  | over
 
-pub fn App.new(take county: County) -> App {
+// A player's last move.
+pub type Deed = unfolded(squares: Int, parish: Text) | snipped(parish: Text)
+
+// How long the computer's move stays on show once it's fully open, and before it's played.
+const pause_beats = 7
+
+// When there's nobody to take turns with, a long pause is only tedious.
+const hurried_pause_beats = 2
+
+pub type App {
+  pub readonly county: County,
+  pub readonly skill: Skill,
+  pub readonly game: Game,
+  pub readonly phase: Phase = :over,
+  pub readonly last_deeds: Map<Player, Deed> = Map(),
+}
+
+pub fn App.new(take county: County, skill: Skill) -> App {
   game = Game.new(county.board)
-  App { county, game }
+  var app = App { county, skill, game }
+  app.begin_turn()
+  app
+}
+
+pub fn App.choices(self) -> List<Strip> { aim.choices(@game.board, :you) }
+
+fn App.begin_turn(edit self) {
+  @phase = match @game.turn {
+    none => :over
+    some(:you) => :aiming(@choices().first() else panic("a player with room has an edge"))
+    some(:rival) => {
+      plan =
+        rival.choose_plan(@game.board, :rival, @skill) else panic("a player with room has a plan")
+      :watching(:rival, plan.first_move(), 0)
+    }
+  }
+}
+
+// Fails, and changes nothing, if the move is refused.
+fn App.play(edit self, player: Player, move: Move) {
+  score_before = @game.board.score(player)
+  @game.play(move)
+  @last_deeds[player] = match move {
+    :unfold(Strip { edge, depth }) => {
+      middle = edge.ahead((edge.first + edge.last) / 2, depth / 2)
+      :unfolded(@game.board.score(player) - score_before, @county.parish_at(middle))
+    }
+    :snip(hole) => :snipped(@county.parish_at(hole))
+  }
+
+  @begin_turn()
+}
+
+// Aims at the choice that's `steps` on from the present one, or at the first if that isn't in the
+// list.
+fn App.cycle(edit self, choices: [Strip], steps: Int) {
+  :aiming(strip) = @phase else return
+  if choices.is_empty() { return }
+  next = choices.find_where(choice => choice.edge == strip.edge).map(index => index + steps) else 0
+  @phase = :aiming(choices[next.floor_mod(choices.size)])
+}
+
+pub fn App.step_through_edges(edit self, steps: Int) { @cycle(@choices(), steps) }
+
+// Aims at the next edge that faces this way, if there is one.
+pub fn App.face(edit self, direction: Direction) {
+  @cycle(@choices().filter(choice => choice.edge.facing == direction), 1)
+}
+
+// Makes the strip deeper, or thinner if `steps` is negative, as far as there's cloth.
+pub fn App.deepen(edit self, steps: Int) {
+  :aiming(strip) = @phase else return
+  strips = aim.strips_behind(@game.board, :you, strip.edge)
+  index = strips.find(strip) else panic("the aim is always one of its edge's strips")
+  if strips.get(index + steps) is some(next) { @phase = :aiming(next) }
+}
+
+pub fn App.unfold(edit self) {
+  :aiming(strip) = @phase else return
+
+  // The preview already says why it's refused.
+  @play(:you, :unfold(strip)) catch refusal {
+    if refusal is not :blocked { panic("the aim is always at an edge") }
+  }
+}
+
+// Moves the computer's turn along. An unfolding opens by a row at each beat.
+pub fn App.beat(edit self) {
+  :watching(player, move, beats) = @phase else return
+  opening = if move is :unfold(strip) { Int(strip.depth) } else { 1 }
+  pause = if @game.board.has_room(:you) { pause_beats } else { hurried_pause_beats }
+  if beats < opening + pause {
+    @phase = :watching(player, move, beats + 1)
+  } else {
+    @play(player, move) catch _ { panic("the computer only chooses legal moves") }
+  }
+}
+
+// The strip that's being previewed, and whose it is.
+pub fn App.strip_on_show(self) -> (Player, Strip)? {
+  match @phase {
+    :aiming(strip) => (Player.you, strip)
+    :watching(player, :unfold(strip), beats) => {
+      (player, Strip { ..strip, depth: Depth(min(beats + 1, strip.depth)) })
+    }
+    :watching(_, :snip(_), _) | :over => none
+  }
 }

@@ -1,4 +1,4 @@
-// blanket [--county N]
+// blanket [--county N] [--rival sleepy|keen|cunning]
 //
 // Plays A Blanket Over the County on the terminal until the user quits.
 import cli
@@ -8,14 +8,16 @@ import terminal
 import extra/term_ui as ui
 import ./app { App }
 import ./county { County, CountyNumber }
+import ./rival { Skill }
 import ./view
 
 // Unfold your picnic blanket over more meadow than your rival does.
 data Options {
   county: CountyNumber?,  // play on this map, and not a random one
+  rival: Skill = :keen,   // how well the computer plays
 }
 
-Options is cli.Cli { county as "--county N" }
+Options is cli.Cli { county as "--county N", rival as "--rival" }
 
 // Random counties have numbers that are short enough to pass on to a friend.
 const random_counties = 100_000
@@ -38,7 +40,7 @@ fn run_on_screen(edit app: App) -> ui.Ending {
 
 fn main() -> u8 {
   options = cli.read<Options>("blanket") catch e { return cli.report(e) }
-  var app = App.new(County.new(options.county else Random.below(random_counties)))
+  var app = App.new(County.new(options.county else Random.below(random_counties)), options.rival)
   ending = run_on_screen(edit app) catch e {
     return io.report(1, "blanket: can't use the terminal: {e}")
   }

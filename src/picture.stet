@@ -1,8 +1,10 @@
 // Draws the county. A square is two columns wide, and has its own characters as well as its own
 // colors, so that the map can be read on a terminal with no color.
 import extra/tui { Color, Frame, Style }
+import ./aim
+import ./app { App }
 import ./board { Board, Ground, Player, Shade }
-import ./geometry { Square, map_height, map_width }
+import ./geometry { Direction, Square, Strip, map_height, map_width }
 
 // These include the hedge that runs around the map.
 pub const columns = 2 * (map_width + 2)
@@ -12,6 +14,9 @@ pub const rows = map_height + 2
 pub data Tile { text: Str, style: Style }
 
 const grass = Color.numbered(65)
+const white = Color.numbered(231)
+const black = Color.numbered(16)
+const yellow = Color.numbered(226)
 
 pub table dye(player: Player, shade: Shade) -> Color {
   :you   | :pale   => :numbered(217)
@@ -29,7 +34,7 @@ fn tile(text: Str, color: Color, background: Color) -> Tile {
 pub fn ground_tile(ground: Ground) -> Tile {
   match ground {
     :meadow => tile("  ", grass, grass)
-    :steeple => tile("/\\", :numbered(231), :numbered(240))
+    :steeple => tile("/\\", white, :numbered(240))
     :pond => tile("≈≈", :numbered(195), :numbered(32))
     :molehill => tile("()", :numbered(180), :numbered(94))
     :cloth(:you, shade) => tile("██", dye(:you, shade), dye(:you, shade))
@@ -38,10 +43,58 @@ pub fn ground_tile(ground: Ground) -> Tile {
   }
 }
 
-pub fn draw(edit frame: Frame, board: Board) {
+pub table arrow(direction: Direction) -> Str {
+  :north => "↑↑"
+  :east  => "→→"
+  :south => "↓↓"
+  :west  => "←←"
+}
+
+pub fn new_cloth_tile(color: Color) -> Tile { tile("░░", color, :numbered(230)) }
+pub fn clash_tile() -> Tile { tile("><", black, yellow) }
+pub fn snag_tile(color: Color) -> Tile { tile("!!", yellow, color) }
+pub fn reach_tile() -> Tile { tile("· ", :numbered(157), grass) }
+
+// Dots the meadow that any of the user's unfoldings could cover.
+fn mark_reach(edit marks: Map<Square, Tile>, board: Board, choices: [Strip]) {
+  for strip in choices {
+    preview = aim.preview(board, :you, strip)
+    if not preview.snags.is_empty() { continue }
+    for square in preview.clear { marks[strip.edge.reflect(square)] = reach_tile() }
+  }
+}
+
+fn dye_at(board: Board, square: Square) -> Color {
+  :cloth(player, shade) = board.at(square) else panic("a preview only lists cloth")
+  dye(player, shade)
+}
+
+fn mark_strip(edit marks: Map<Square, Tile>, board: Board, player: Player, strip: Strip) {
+  preview = aim.preview(board, player, strip)
+  for square in preview.clear {
+    color = dye_at(board, square)
+    is_hem = Strip { ..strip, depth: 1 }.has(square)
+    marks[square] = tile(if is_hem { arrow(strip.edge.facing) } else { "::" }, black, color)
+    marks[strip.edge.reflect(square)] = new_cloth_tile(color)
+  }
+
+  for square in preview.snags {
+    marks[square] = snag_tile(dye_at(board, square))
+    marks[strip.edge.reflect(square)] = clash_tile()
+  }
+}
+
+pub fn draw(edit frame: Frame, app: App) {
+  board = app.game.board
+  var marks = Map<Square, Tile>()
+  if app.phase is :aiming(_) { mark_reach(edit marks, board, app.choices()) }
+  if app.strip_on_show() is some((player, strip)) { mark_strip(edit marks, board, player, strip) }
+  if app.phase is :watching(_, :snip(hole), _) { marks[hole] = tile("8<", black, white) }
+
   for y in -1..=map_height {
     for x in -1..=map_width {
-      shown = ground_tile(board.at(Square { x, y }))
+      square = Square { x, y }
+      shown = marks.get(square) else ground_tile(board.at(square))
       frame.put(2 * (x + 1), y + 1, shown.text, shown.style)
     }
   }

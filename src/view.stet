@@ -1,12 +1,16 @@
 // What the screen shows, and what each key does.
 import extra/term_ui as ui
-import extra/tui { Run, Style }
+import extra/tui { Key, Run, Style }
 import ./app { App }
 import ./board { Ground, Player }
+import ./commentary
+import ./geometry { Direction }
 import ./picture
 
 const screen_columns = 80
 const screen_rows = 24
+
+const beat = 70ms
 
 const bold = Style { bold: true }
 const dim = Style { dim: true }
@@ -20,33 +24,85 @@ pub fn show(edit app: App) {
     } else {
       margins = ((columns - screen_columns) / 2, (rows - screen_rows) / 2)
       ui.column(padding: margins, () => playing_screen(app))
+      handle_turn(edit app)
     }
   })
 
   if ui.is_pressed(:char('q')) { ui.quit() }
 }
 
+table arrow_key(direction: Direction) -> Key {
+  :north => :up
+  :east  => :right
+  :south => :down
+  :west  => :left
+}
+
+fn is_any_pressed(keys: [Key]) -> Bool { keys.any(key => ui.is_pressed(key)) }
+
+fn handle_turn(edit app: App) {
+  match app.phase {
+    :aiming(_) => aiming_keys(edit app)
+    :watching(_, _, _) => if ui.every("beat", beat) { app.beat() }
+    :over => {}
+  }
+}
+
+fn aiming_keys(edit app: App) {
+  for direction in Direction.all {
+    if ui.is_pressed(arrow_key(direction)) { app.face(direction) }
+  }
+
+  if ui.is_pressed(:tab) { app.step_through_edges(1) }
+  if ui.is_pressed(:tab, mods: :shift) { app.step_through_edges(-1) }
+  if is_any_pressed([:char('+'), :char('=')]) { app.deepen(1) }
+  if is_any_pressed([:char('-'), :char('_')]) { app.deepen(-1) }
+  if is_any_pressed([:enter, :char(' ')]) { app.unfold() }
+}
+
 fn playing_screen(app: App) {
   line_of([
     Run { text: "A Blanket Over the County", style: bold },
-    Run { text: "   county {app.county.number}", style: dim },
+    Run { text: "   county {app.county.number}, {app.skill} rival", style: dim },
   ])
 
   ui.row(height: :fixed(picture.rows), gap: 2, () => {
-    ui.canvas(
-      width: :fixed(picture.columns),
-      (edit frame) => picture.draw(edit frame, app.game.board),
-    )
+    ui.canvas(width: :fixed(picture.columns), (edit frame) => picture.draw(edit frame, app))
     ui.column(width: :fill, () => side_panel(app))
   })
+
+  for player in Player.all { ui.label(commentary.last_deed(app, player), style: dim) }
+  ui.label(commentary.headline(app), style: bold)
+  ui.text(commentary.advice(app))
 }
 
 fn side_panel(app: App) {
   score_line(app, :you, "You")
   score_line(app, :rival, "Rival")
   ui.label("")
+  for (key, meaning) in key_help(app) {
+    line_of([Run { text: key.pad_end(7), style: bold }, Run { text: meaning }])
+  }
+
+  ui.spacer()
+  legend_line(picture.new_cloth_tile(picture.dye(:you, :middle)), "new cloth")
+  legend_line(picture.reach_tile(), "within reach")
   legend_line(picture.ground_tile(:steeple), "steeple")
   legend_line(picture.ground_tile(:pond), "pond")
+  legend_line(picture.ground_tile(:molehill), "molehill")
+}
+
+fn key_help(app: App) -> List<(Str, Str)> {
+  match app.phase {
+    :aiming(_) => [
+      ("Arrows", "edge that way"),
+      ("Tab", "next edge"),
+      ("+ -", "strip's depth"),
+      ("Enter", "unfold"),
+      ("q", "quit"),
+    ]
+    :watching(_, _, _) | :over => [("q", "quit")]
+  }
 }
 
 fn score_line(app: App, player: Player, name: Str) {

@@ -2,16 +2,37 @@
 import ./county { County }
 import ./sketch { sketch }
 
+const up = "\x1b[A"
+const down = "\x1b[B"
+const right = "\x1b[C"
+const left = "\x1b[D"
+const back_tab = "\x1b[Z"
+
 type Picnic { app: App, session: ui.Session }
 
 fn Picnic.new(rows: [Str]) -> Picnic {
   county = County { ..County.new(1), board: sketch(rows) }
-  Picnic { app: App.new(county), session: ui.Session.new((80, 24)) }
+  Picnic { app: App.new(county, :keen), session: ui.Session.new((80, 24)) }
 }
 
 fn Picnic.screen(edit self) -> Text {
   edit app = @app
   @session.render((edit provider) => with ui.View = edit provider { show(edit app) }).text()
+}
+
+fn Picnic.press(edit self, keys: Str) -> Text {
+  @session.send_keys(keys)
+  @screen()
+}
+
+// Lets time pass until the computer has stopped moving.
+fn Picnic.wait(edit self) -> Text {
+  while @app.phase is :watching(_, _, _) {
+    _ = @screen()
+    @session.advance(beat)
+  }
+
+  @screen()
 }
 
 // The top left of the map, inside the hedge.
@@ -31,4 +52,59 @@ test "a terminal that's too small is told so" {
   var picnic = Picnic.new(["a."])
   picnic.session.resize(each((79, 24), (80, 23)))
   expect picnic.screen().contains("needs a terminal of 80 by 24")
+}
+
+test "the preview shows the strip and its mirror image, and Enter makes it cloth" {
+  var picnic = Picnic.new(["aaa...", "a^a.^.", "aaa..."])
+  expect picnic.corner(6, 3) == ["::::→→░░░░░░", `::/\→→░░/\░░`, "::::→→░░░░░░"]
+  expect picnic.screen().contains("Edge 1 of 1 facing east, 3 deep: covers 8 squares.")
+  expect picnic.press("\r").contains("You unfolded 8 squares over ")
+  expect picnic.corner(6, 3) == ["████████████", `██/\████/\██`, "████████████"]
+}
+
+test "- and + change the depth, as far as there's cloth" {
+  var picnic = Picnic.new(["aaa..."])
+  expect picnic.press("---").contains("1 deep: covers 1 square.")
+  expect picnic.corner(6, 1) == ["████→→░░· · "]
+  expect picnic.press("+").contains("2 deep") and picnic.press("+==").contains("3 deep")
+}
+
+test "an arrow steps through the edges that face its way, and Tab through them all" {
+  var picnic = Picnic.new(["~aa..", ".a~~~", "~a~~~", "~aa.."])
+  expect picnic.screen().contains("Edge 1 of 3 facing east, 2 deep: covers 2 squares")
+  expect picnic.press(right).contains("Edge 2 of 3 facing east")
+  expect picnic.press(up + down).contains("Edge 2 of 3 facing east")
+  expect picnic.press(right + right).contains("Edge 1 of 3 facing east")
+  expect picnic.press(left).contains("Edge 1 of 1 facing west")
+  expect picnic.press("\t").contains("Edge 1 of 3 facing east")
+  expect picnic.press(back_tab).contains("Edge 1 of 1 facing west")
+}
+
+test "a refused unfolding says why, shows where, and doesn't use the turn" {
+  (thing, name) =
+    each(("^", "a steeple"), ("~", "a pond"), ("o", "a molehill"), ("R", "your rival's cloth"))
+  var picnic = Picnic.new(["aa..", "aa.{thing}"])
+  before = copy picnic.app.game
+  expect picnic.press("+\r").contains("2 deep: refused, as it would cover {name}.")
+  expect picnic.corner(4, 2) == ["::→→░░░░", "!!→→░░><"] and picnic.app.game == before
+}
+
+test "cloth that would hang over the map's edge is marked on the hedge" {
+  var picnic = Picnic.new([".aa"])
+  expect picnic.press("+").contains("cover the map's edge")
+  expect picnic.screen().lines()[2].starts_with("><░░←←!!")
+}
+
+test "the rival shows its move, ignores keys meanwhile, and plays on once you're stuck" {
+  var picnic = Picnic.new(["a.~", "~~~", "R..."])
+  expect picnic.press("\r\r\r").contains("Your rival shakes out the blanket")
+  expect picnic.corner(4, 3)[2] == "→→░░    "
+  expect picnic.screen().contains("You can't unfold any more")
+  expect picnic.wait().contains("Your rival takes the county, by 4 to 2.")
+}
+
+test "the end of the game names the winner" {
+  (row, words) = each(("aaR", "The county is yours, by 2 to 1!"), ("aR", "It's a draw, at 1 each."))
+  var picnic = Picnic.new([row])
+  expect picnic.screen().contains(words)
 }

@@ -1,0 +1,81 @@
+// The words under the map.
+import ./aim
+import ./app { App }
+import ./board { Ground, Player }
+import ./geometry { Strip }
+
+table subject(player: Player) -> Str {
+  :you   => "You"
+  :rival => "Your rival"
+}
+
+fn squares(count: Int) -> Text { count.with_noun("square", "squares") }
+
+pub fn last_deed(app: App, player: Player) -> Text {
+  if app.game.turn is not none and not app.game.board.has_room(player) {
+    return "{subject(player)} can't unfold any more, even by snipping."
+  }
+
+  match app.last_deeds.get(player) {
+    some(:unfolded(count, parish)) => "{subject(player)} unfolded {squares(count)} over {parish}."
+    some(:snipped(parish)) => "{subject(player)} snipped a hole in {parish}."
+    none => ""
+  }
+}
+
+fn obstacle_name(ground: Ground) -> Str {
+  match ground {
+    :steeple => "a steeple"
+    :pond => "a pond"
+    :molehill => "a molehill"
+    :cloth(:you, _) => "your own cloth"
+    :cloth(:rival, _) => "your rival's cloth"
+    :off_map => "the map's edge"
+    :meadow => panic("cloth never snags on meadow")
+  }
+}
+
+// Says what the strip would cover, or the nearest thing that's in its way.
+fn verdict(app: App, strip: Strip) -> Text {
+  board = app.game.board
+  preview = aim.preview(board, :you, strip)
+  match preview.snags.first() {
+    some(snag) => "refused, as it would cover {obstacle_name(board.at(strip.edge.reflect(snag)))}"
+    none => "covers {squares(preview.clear.size)}"
+  }
+}
+
+fn aim_line(app: App, strip: Strip) -> Text {
+  facing = strip.edge.facing
+  edges = app.choices().map(choice => choice.edge).filter(edge => edge.facing == facing)
+  index = edges.find(strip.edge) else panic("the aim is always one of the choices")
+  "Edge {index + 1} of {edges.size} facing {facing}, {strip.depth} deep: {verdict(app, strip)}."
+}
+
+fn result_line(app: App) -> Text {
+  (yours, theirs) = (app.game.board.score(:you), app.game.board.score(:rival))
+  match app.game.outcome() else panic("the game is over") {
+    :won_by(:you) => "The county is yours, by {yours} to {theirs}!"
+    :won_by(:rival) => "Your rival takes the county, by {theirs} to {yours}."
+    :drawn => "It's a draw, at {yours} each. Share the sandwiches."
+  }
+}
+
+pub fn headline(app: App) -> Text {
+  match app.phase {
+    :aiming(strip) => aim_line(app, strip)
+    :watching(_, :unfold(_), _) => "Your rival shakes out the blanket..."
+    :watching(_, :snip(_), _) => "Your rival reaches for the scissors..."
+    :over => result_line(app)
+  }
+}
+
+pub fn advice(app: App) -> Str {
+  match app.phase {
+    :aiming(strip) if app.game.board.refusal(:you, strip) is not none => {
+      "The squares marked !! would land on ><. Try another strip."
+    }
+    :aiming(_) | :watching(_, _, _) => ""
+    :over => "Neither of you can unfold any more, even by snipping."
+  }
+}
