@@ -53,3 +53,17 @@ pub fn choices(board: Board, player: Player) -> List<Strip> {
 
   found.sorted_by(((_, size)) => -size).map(((strip, _)) => strip)
 }
+
+// The strip that the player can choose now that's most like `wanted`. A snip can move the corners
+// of an edge, or take the last cloth from a strip's far end.
+pub fn nearest(board: Board, player: Player, wanted: Strip) -> Strip? {
+  on_same_line = choices(board, player).filter(choice => {
+    choice.edge.facing == wanted.edge.facing and choice.edge.line == wanted.edge.line
+  })
+
+  closest = try on_same_line.min_by(choice => {
+    (choice.edge.first - wanted.edge.first).abs() + (choice.edge.last - wanted.edge.last).abs()
+  })
+
+  strips_behind(board, player, closest.edge).last_where(strip => strip.depth <= wanted.depth)
+}

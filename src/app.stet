@@ -4,12 +4,14 @@ import ./aim
 import ./board { Player }
 import ./county { County }
 import ./game { Game, Move }
-import ./geometry { Depth, Direction, Strip }
+import ./geometry { Depth, Direction, Square, Strip }
 import ./rival { Skill }
 
 pub type Phase =
   // The user is looking at what this strip would do.
   | aiming(Strip)
+  // The user is holding the scissors over this square, with the strip still on show.
+  | snipping(Strip, Square)
   // The computer has chosen a move, and has been showing it for this many beats.
   | watching(Player, Move, Int)
   | over
@@ -29,6 +31,8 @@ pub type App {
   pub readonly game: Game,
   pub readonly phase: Phase = :over,
   pub readonly last_deeds: Map<Player, Deed> = Map(),
+  // The strip that the user last snipped for, which their next turn comes back to.
+  intended: Strip? = none,
 }
 
 pub fn App.new(take county: County, skill: Skill) -> App {
@@ -40,10 +44,16 @@ pub fn App.new(take county: County, skill: Skill) -> App {
 
 pub fn App.choices(self) -> List<Strip> { aim.choices(@game.board, :you) }
 
+// The strip that's most like `wanted`, or else the largest unfolding.
+fn App.opening_aim(self, wanted: Strip?) -> Strip {
+  if wanted is some(strip) and aim.nearest(@game.board, :you, strip) is some(near) { return near }
+  @choices().first() else panic("a player with room has an edge")
+}
+
 fn App.begin_turn(edit self) {
   @phase = match @game.turn {
     none => :over
-    some(:you) => :aiming(@choices().first() else panic("a player with room has an edge"))
+    some(:you) => :aiming(@opening_aim(@intended))
     some(:rival) => {
       plan =
         rival.choose_plan(@game.board, :rival, @skill) else panic("a player with room has a plan")
@@ -94,10 +104,36 @@ pub fn App.deepen(edit self, steps: Int) {
 pub fn App.unfold(edit self) {
   :aiming(strip) = @phase else return
 
+  @intended = none
+
   // The preview already says why it's refused.
   @play(:you, :unfold(strip)) catch refusal {
     if refusal is not :blocked { panic("the aim is always at an edge") }
   }
+}
+
+// The scissors start on the first square that's in the strip's way, or else in its middle.
+pub fn App.pick_up_scissors(edit self) {
+  :aiming(strip) = @phase else return
+  aim.Preview { clear, snags } = aim.preview(@game.board, :you, strip)
+  @phase = :snipping(strip, snags.first() else clear[clear.size / 2])
+}
+
+pub fn App.put_down_scissors(edit self) {
+  if @phase is :snipping(strip, _) { @phase = :aiming(strip) }
+}
+
+pub fn App.move_scissors(edit self, direction: Direction) {
+  :snipping(strip, square) = @phase else return
+  if square.step(direction).is_on_map() { @phase = :snipping(strip, square.step(direction)) }
+}
+
+pub fn App.snip(edit self) {
+  :snipping(strip, hole) = @phase else return
+  @intended = strip
+
+  // The headline already says if this isn't the user's cloth.
+  @play(:you, :snip(hole)) catch _ {}
 }
 
 // Moves the computer's turn along. An unfolding opens by a row at each beat.
@@ -115,7 +151,7 @@ pub fn App.beat(edit self) {
 // The strip that's being previewed, and whose it is.
 pub fn App.strip_on_show(self) -> (Player, Strip)? {
   match @phase {
-    :aiming(strip) => (Player.you, strip)
+    :aiming(strip) | :snipping(strip, _) => (Player.you, strip)
     :watching(player, :unfold(strip), beats) => {
       (player, Strip { ..strip, depth: Depth(min(beats + 1, strip.depth)) })
     }

@@ -64,6 +64,11 @@ fn result_line(app: App) -> Text {
 pub fn headline(app: App) -> Text {
   match app.phase {
     :aiming(strip) => aim_line(app, strip)
+    :snipping(_, hole) => if app.game.board.at(hole).is_cloth_of(:you) {
+      "Snip here? It takes your turn, and this square of cloth."
+    } else {
+      "You can only snip your own cloth."
+    }
     :watching(_, :unfold(_), _) => "Your rival shakes out the blanket..."
     :watching(_, :snip(_), _) => "Your rival reaches for the scissors..."
     :over => result_line(app)
@@ -73,9 +78,12 @@ pub fn headline(app: App) -> Text {
 pub fn advice(app: App) -> Str {
   match app.phase {
     :aiming(strip) if app.game.board.refusal(:you, strip) is not none => {
-      "The squares marked !! would land on ><. Try another strip."
+      "The cloth marked !! would land on ><. Press s to snip it out, or try another strip."
     }
-    :aiming(_) | :watching(_, _, _) => ""
+    :snipping(strip, hole) if app.game.board.lifts(:you, strip, hole) => {
+      "When this strip unfolds, the hole will be repeated at []."
+    }
+    :aiming(_) | :snipping(_, _) | :watching(_, _, _) => ""
     :over => "Neither of you can unfold any more, even by snipping."
   }
 }

@@ -89,7 +89,13 @@ pub fn draw(edit frame: Frame, app: App) {
   var marks = Map<Square, Tile>()
   if app.phase is :aiming(_) { mark_reach(edit marks, board, app.choices()) }
   if app.strip_on_show() is some((player, strip)) { mark_strip(edit marks, board, player, strip) }
-  if app.phase is :watching(_, :snip(hole), _) { marks[hole] = tile("8<", black, white) }
+  if app.phase is :snipping(strip, hole) and board.lifts(:you, strip, hole) {
+    marks[strip.edge.reflect(hole)] = tile("[]", black, white)
+  }
+
+  if app.phase is :snipping(_, hole) | :watching(_, :snip(hole), _) {
+    marks[hole] = tile("8<", black, white)
+  }
 
   for y in -1..=map_height {
     for x in -1..=map_width {

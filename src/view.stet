@@ -43,6 +43,7 @@ fn is_any_pressed(keys: [Key]) -> Bool { keys.any(key => ui.is_pressed(key)) }
 fn handle_turn(edit app: App) {
   match app.phase {
     :aiming(_) => aiming_keys(edit app)
+    :snipping(_, _) => snipping_keys(edit app)
     :watching(_, _, _) => if ui.every("beat", beat) { app.beat() }
     :over => {}
   }
@@ -58,6 +59,16 @@ fn aiming_keys(edit app: App) {
   if is_any_pressed([:char('+'), :char('=')]) { app.deepen(1) }
   if is_any_pressed([:char('-'), :char('_')]) { app.deepen(-1) }
   if is_any_pressed([:enter, :char(' ')]) { app.unfold() }
+  if ui.is_pressed(:char('s')) { app.pick_up_scissors() }
+}
+
+fn snipping_keys(edit app: App) {
+  for direction in Direction.all {
+    if ui.is_pressed(arrow_key(direction)) { app.move_scissors(direction) }
+  }
+
+  if is_any_pressed([:enter, :char(' ')]) { app.snip() }
+  if is_any_pressed([:escape, :char('s')]) { app.put_down_scissors() }
 }
 
 fn playing_screen(app: App) {
@@ -99,6 +110,13 @@ fn key_help(app: App) -> List<(Str, Str)> {
       ("Tab", "next edge"),
       ("+ -", "strip's depth"),
       ("Enter", "unfold"),
+      ("s", "snip a hole"),
+      ("q", "quit"),
+    ]
+    :snipping(_, _) => [
+      ("Arrows", "move scissors"),
+      ("Enter", "snip"),
+      ("Esc", "don't snip"),
       ("q", "quit"),
     ]
     :watching(_, _, _) | :over => [("q", "quit")]

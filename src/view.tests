@@ -108,3 +108,30 @@ test "the end of the game names the winner" {
   var picnic = Picnic.new([row])
   expect picnic.screen().contains(words)
 }
+
+test "the scissors start on the snag, and the next turn comes back to the same strip" {
+  var picnic = Picnic.new(["aaa...", "aaa.^.", "aaa...", "~~~~~~", "R."])
+  expect picnic.press("++s").contains("the hole will be repeated at []")
+  expect picnic.corner(6, 2)[1] == "::8<→→░░[]░░"
+  expect picnic.press("\r").contains("You snipped a hole in ")
+  expect picnic.app.game.turn == :rival
+  expect picnic.wait().contains("3 deep: covers 8 squares")
+  _ = picnic.press("\r")
+  expect picnic.corner(6, 2)[1] == `██()████/\██`
+}
+
+test "the aim follows an edge whose corner was snipped off" {
+  var picnic = Picnic.new(["aa.^", "aa..", "~~~~", "aaaa...."])
+  expect picnic.press(right + "+s\r").contains("2 deep: covers 3 squares")
+  var other = Picnic.new(["aa^.", "aa..", "~~~~", "aaaa...."])
+  expect other.press(right + "s\r+").contains("2 deep: covers 2 squares")
+}
+
+test "the scissors stay on the map, cut only your cloth, and can be put down" {
+  var picnic = Picnic.new(["a.R"])
+  before = copy picnic.app
+  expect picnic.press("s" + up + left + right + right + "\r").contains("only snip your own cloth")
+  expect picnic.corner(3, 1) == ["→→░░8<"]
+  expect picnic.press("\x1b").contains("facing east")
+  expect picnic.app.game == before.game and picnic.app.phase == before.phase
+}
