@@ -5,6 +5,7 @@ import ./board { Player }
 import ./county { County }
 import ./game { Game, Move }
 import ./geometry { Depth, Direction, Square, Strip }
+import ./plans { Plan }
 import ./rival { Skill }
 
 pub type Phase =
@@ -22,7 +23,7 @@ pub type Deed = unfolded(squares: Int, parish: Text) | snipped(parish: Text)
 // How long the computer's move stays on show once it's fully open, and before it's played.
 const pause_beats = 7
 
-// When there's nobody to take turns with, a long pause is only tedious.
+// When the user has no turn coming, a long pause is only tedious.
 const hurried_pause_beats = 2
 
 pub type App {
@@ -31,6 +32,8 @@ pub type App {
   pub readonly game: Game,
   pub readonly phase: Phase = :over,
   pub readonly last_deeds: Map<Player, Deed> = Map(),
+  // Whether the computer is playing the user's side too.
+  pub readonly is_on_autopilot: Bool = false,
   // The strip that the user last snipped for, which their next turn comes back to.
   intended: Strip? = none,
 }
@@ -50,15 +53,17 @@ fn App.opening_aim(self, wanted: Strip?) -> Strip {
   @choices().first() else panic("a player with room has an edge")
 }
 
+// What the computer would do. It plays the user's side keenly, whatever the rival's skill.
+fn App.computer_plan(self, player: Player) -> Plan {
+  skill: Skill = if player is :rival { @skill } else { :keen }
+  rival.choose_plan(@game.board, player, skill) else panic("a player with room has a plan")
+}
+
 fn App.begin_turn(edit self) {
   @phase = match @game.turn {
     none => :over
-    some(:you) => :aiming(@opening_aim(@intended))
-    some(:rival) => {
-      plan =
-        rival.choose_plan(@game.board, :rival, @skill) else panic("a player with room has a plan")
-      :watching(:rival, plan.first_move(), 0)
-    }
+    some(:you) if not @is_on_autopilot => :aiming(@opening_aim(@intended))
+    some(player) => :watching(player, @computer_plan(player).first_move(), 0)
   }
 }
 
@@ -136,11 +141,27 @@ pub fn App.snip(edit self) {
   @play(:you, :snip(hole)) catch _ {}
 }
 
+// Points at the move that the computer would make, without making it.
+pub fn App.hint(edit self) {
+  :aiming(_) = @phase else return
+  plan = @computer_plan(:you)
+  @phase = match plan.first_move() {
+    :unfold(strip) => :aiming(strip)
+    :snip(hole) => :snipping(@opening_aim(plan.strip), hole)
+  }
+}
+
+pub fn App.set_autopilot(edit self, is_on: Bool) {
+  (@is_on_autopilot, @intended) = (is_on, none)
+  if @game.turn == :you { @begin_turn() }
+}
+
 // Moves the computer's turn along. An unfolding opens by a row at each beat.
 pub fn App.beat(edit self) {
   :watching(player, move, beats) = @phase else return
   opening = if move is :unfold(strip) { Int(strip.depth) } else { 1 }
-  pause = if @game.board.has_room(:you) { pause_beats } else { hurried_pause_beats }
+  is_hurried = @is_on_autopilot or not @game.board.has_room(:you)
+  pause = if is_hurried { hurried_pause_beats } else { pause_beats }
   if beats < opening + pause {
     @phase = :watching(player, move, beats + 1)
   } else {

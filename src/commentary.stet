@@ -69,8 +69,9 @@ pub fn headline(app: App) -> Text {
     } else {
       "You can only snip your own cloth."
     }
-    :watching(_, :unfold(_), _) => "Your rival shakes out the blanket..."
-    :watching(_, :snip(_), _) => "Your rival reaches for the scissors..."
+    :watching(:you, _, _) => "The computer is playing your side..."
+    :watching(:rival, :unfold(_), _) => "Your rival shakes out the blanket..."
+    :watching(:rival, :snip(_), _) => "Your rival reaches for the scissors..."
     :over => result_line(app)
   }
 }

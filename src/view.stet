@@ -44,7 +44,10 @@ fn handle_turn(edit app: App) {
   match app.phase {
     :aiming(_) => aiming_keys(edit app)
     :snipping(_, _) => snipping_keys(edit app)
-    :watching(_, _, _) => if ui.every("beat", beat) { app.beat() }
+    :watching(_, _, _) => {
+      if ui.every("beat", beat) { app.beat() }
+      if app.is_on_autopilot and is_any_pressed([:escape, :char('f')]) { app.set_autopilot(false) }
+    }
     :over => {}
   }
 }
@@ -60,6 +63,8 @@ fn aiming_keys(edit app: App) {
   if is_any_pressed([:char('-'), :char('_')]) { app.deepen(-1) }
   if is_any_pressed([:enter, :char(' ')]) { app.unfold() }
   if ui.is_pressed(:char('s')) { app.pick_up_scissors() }
+  if ui.is_pressed(:char('h')) { app.hint() }
+  if ui.is_pressed(:char('f')) { app.set_autopilot(true) }
 }
 
 fn snipping_keys(edit app: App) {
@@ -111,6 +116,8 @@ fn key_help(app: App) -> List<(Str, Str)> {
       ("+ -", "strip's depth"),
       ("Enter", "unfold"),
       ("s", "snip a hole"),
+      ("h", "hint"),
+      ("f", "finish for me"),
       ("q", "quit"),
     ]
     :snipping(_, _) => [
@@ -119,6 +126,7 @@ fn key_help(app: App) -> List<(Str, Str)> {
       ("Esc", "don't snip"),
       ("q", "quit"),
     ]
+    :watching(_, _, _) if app.is_on_autopilot => [("Esc", "take over"), ("q", "quit")]
     :watching(_, _, _) | :over => [("q", "quit")]
   }
 }

@@ -135,3 +135,19 @@ test "the scissors stay on the map, cut only your cloth, and can be put down" {
   expect picnic.press("\x1b").contains("facing east")
   expect picnic.app.game == before.game and picnic.app.phase == before.phase
 }
+
+test "a hint points at a move, and leaves it to you" {
+  var picnic = Picnic.new(["a^", "a.", "a^"])
+  expect picnic.press("h").contains("Snip here?") and picnic.app.game.board.score(:you) == 3
+  expect picnic.press("\rh\rh").contains("covers 1 square")
+  _ = picnic.press("\r")
+  expect picnic.corner(2, 3) == [`()/\`, "████", `()/\`]
+}
+
+test "f lets the computer finish your side, until you take over" {
+  var picnic = Picnic.new(["a......."])
+  expect picnic.press("f").contains("The computer is playing your side")
+  expect picnic.press("\x1b").contains("covers 1 square")
+  _ = picnic.press("f")
+  expect picnic.wait().contains("The county is yours, by 8 to 0!")
+}
