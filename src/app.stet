@@ -20,6 +20,9 @@ pub type Phase =
 // A player's last move.
 pub type Deed = unfolded(squares: Int, parish: Text) | snipped(parish: Text)
 
+// How things stood before one of the user's moves.
+data Snapshot { game: Game, last_deeds: Map<Player, Deed> }
+
 // How long the computer's move stays on show once it's fully open, and before it's played.
 const pause_beats = 7
 
@@ -36,6 +39,7 @@ pub type App {
   pub readonly is_on_autopilot: Bool = false,
   // The strip that the user last snipped for, which their next turn comes back to.
   intended: Strip? = none,
+  past: List<Snapshot> = [],
 }
 
 pub fn App.new(take county: County, skill: Skill) -> App {
@@ -69,8 +73,10 @@ fn App.begin_turn(edit self) {
 
 // Fails, and changes nothing, if the move is refused.
 fn App.play(edit self, player: Player, move: Move) {
+  before = Snapshot { game: @game, last_deeds: @last_deeds }
   score_before = @game.board.score(player)
   @game.play(move)
+  if player is :you { @past.push(before) }
   @last_deeds[player] = match move {
     :unfold(Strip { edge, depth }) => {
       middle = edge.ahead((edge.first + edge.last) / 2, depth / 2)
@@ -155,6 +161,18 @@ pub fn App.set_autopilot(edit self, is_on: Bool) {
   (@is_on_autopilot, @intended) = (is_on, none)
   if @game.turn == :you { @begin_turn() }
 }
+
+pub fn App.can_undo(self) -> Bool { not @past.is_empty() }
+
+// Takes back the user's last move, and whatever the rival has done since.
+pub fn App.undo(edit self) {
+  Snapshot { game, last_deeds } = @past.pop() else return
+  (@game, @last_deeds) = (game, last_deeds)
+  @set_autopilot(false)
+}
+
+// A stray key mustn't throw away a game that's under way.
+pub fn App.can_change_county(self) -> Bool { not @can_undo() or @phase is :over }
 
 // Moves the computer's turn along. An unfolding opens by a row at each beat.
 pub fn App.beat(edit self) {

@@ -6,6 +6,9 @@ import ./geometry { Direction, Square, map_height, map_width }
 
 pub type CountyNumber = Int where 0 <= it
 
+// It's short enough to pass on to a friend.
+pub fn random_number() -> CountyNumber { Random.below(100_000) }
+
 // A parish is the land that's nearer to its steeple than to any other.
 pub data Parish { name: Text, steeple: Square }
 pub data County { number: CountyNumber, board: Board, parishes: List<Parish> }

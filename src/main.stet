@@ -19,9 +19,6 @@ data Options {
 
 Options is cli.Cli { county as "--county N", rival as "--rival" }
 
-// Random counties have numbers that are short enough to pass on to a friend.
-const random_counties = 100_000
-
 // How long the program has to finish after a signal such as SIGTERM.
 const time_to_stop = 5s
 
@@ -40,7 +37,7 @@ fn run_on_screen(edit app: App) -> ui.Ending {
 
 fn main() -> u8 {
   options = cli.read<Options>("blanket") catch e { return cli.report(e) }
-  var app = App.new(County.new(options.county else Random.below(random_counties)), options.rival)
+  var app = App.new(County.new(options.county else county.random_number()), options.rival)
   ending = run_on_screen(edit app) catch e {
     return io.report(1, "blanket: can't use the terminal: {e}")
   }

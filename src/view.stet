@@ -4,6 +4,7 @@ import extra/tui { Key, Run, Style }
 import ./app { App }
 import ./board { Ground, Player }
 import ./commentary
+import ./county { County }
 import ./geometry { Direction }
 import ./picture
 
@@ -49,6 +50,11 @@ fn handle_turn(edit app: App) {
       if app.is_on_autopilot and is_any_pressed([:escape, :char('f')]) { app.set_autopilot(false) }
     }
     :over => {}
+  }
+
+  if ui.is_pressed(:char('u')) { app.undo() }
+  if app.can_change_county() and ui.is_pressed(:char('n')) {
+    app = App.new(County.new(county.random_number()), app.skill)
   }
 }
 
@@ -109,7 +115,7 @@ fn side_panel(app: App) {
 }
 
 fn key_help(app: App) -> List<(Str, Str)> {
-  match app.phase {
+  var keys: List<(Str, Str)> = match app.phase {
     :aiming(_) => [
       ("Arrows", "edge that way"),
       ("Tab", "next edge"),
@@ -118,17 +124,16 @@ fn key_help(app: App) -> List<(Str, Str)> {
       ("s", "snip a hole"),
       ("h", "hint"),
       ("f", "finish for me"),
-      ("q", "quit"),
     ]
-    :snipping(_, _) => [
-      ("Arrows", "move scissors"),
-      ("Enter", "snip"),
-      ("Esc", "don't snip"),
-      ("q", "quit"),
-    ]
-    :watching(_, _, _) if app.is_on_autopilot => [("Esc", "take over"), ("q", "quit")]
-    :watching(_, _, _) | :over => [("q", "quit")]
+    :snipping(_, _) => [("Arrows", "move scissors"), ("Enter", "snip"), ("Esc", "don't snip")]
+    :watching(_, _, _) if app.is_on_autopilot => [("Esc", "take over")]
+    :watching(_, _, _) | :over => []
   }
+
+  if app.can_undo() { keys.push(("u", "undo")) }
+  if app.can_change_county() { keys.push(("n", "new county")) }
+  keys.push(("q", "quit"))
+  keys
 }
 
 fn score_line(app: App, player: Player, name: Str) {

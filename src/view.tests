@@ -151,3 +151,20 @@ test "f lets the computer finish your side, until you take over" {
   _ = picnic.press("f")
   expect picnic.wait().contains("The county is yours, by 8 to 0!")
 }
+
+test "u takes back your move and the rival's reply, even after the end" {
+  var picnic = Picnic.new(["a...", "~~~~", "R."])
+  first_screen = picnic.press("u")
+  _ = picnic.press("\r")
+  second_screen = picnic.wait()
+  expect picnic.press("\r").contains("The county is yours")
+  expect picnic.press("u") == second_screen and picnic.press("u") == first_screen
+}
+
+test "n changes the county before a game or after it, but not during one" {
+  var picnic = Picnic.new(["a..."])
+  expect picnic.press("\rn").contains("You      2")
+  expect picnic.press("\rn").contains("You      8")
+  picnic = Picnic.new(["a..."])
+  expect picnic.press("n").contains("You      8")
+}
