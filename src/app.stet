@@ -37,6 +37,7 @@ pub type App {
   pub readonly last_deeds: Map<Player, Deed> = Map(),
   // Whether the computer is playing the user's side too.
   pub readonly is_on_autopilot: Bool = false,
+  pub is_reading_rules: Bool = false,
   // The strip that the user last snipped for, which their next turn comes back to.
   intended: Strip? = none,
   past: List<Snapshot> = [],

@@ -81,6 +81,7 @@ pub fn advice(app: App) -> Str {
     :aiming(strip) if app.game.board.refusal(:you, strip) is not none => {
       "The cloth marked !! would land on ><. Press s to snip it out, or try another strip."
     }
+    :aiming(_) if not app.can_undo() => "Yours is the red blanket. Press ? for the rules."
     :snipping(strip, hole) if app.game.board.lifts(:you, strip, hole) => {
       "When this strip unfolds, the hole will be repeated at []."
     }
@@ -88,3 +89,15 @@ pub fn advice(app: App) -> Str {
     :over => "Neither of you can unfold any more, even by snipping."
   }
 }
+
+pub const rules: List<Text> = [
+  "Cover more meadow than your rival. Your blanket is the red one.",
+  "UNFOLD: Choose a straight edge of your blanket, from one corner to another, and how deep a strip "
+    + "to take behind it. A mirror image of that strip opens out, holes and all. If any of it would "
+    + "land on a steeple, a pond, a molehill or other cloth, or off the map, it's all refused.",
+  "SNIP: Or spend your turn cutting out one square. Later unfoldings repeat the hole, so it can "
+    + "carry you over a steeple. A snip in the hem makes new corners, which frees part of an edge "
+    + "that's blocked. A molehill comes up where you snip, so that square is lost for good.",
+  "There's no passing. The game ends when neither of you can unfold, even after snipping. Once the "
+    + "county is divided, f tidies up for you.",
+]

@@ -25,7 +25,7 @@ pub fn show(edit app: App) {
     } else {
       margins = ((columns - screen_columns) / 2, (rows - screen_rows) / 2)
       ui.column(padding: margins, () => playing_screen(app))
-      handle_turn(edit app)
+      if app.is_reading_rules { rules_dialog(edit app) } else { handle_turn(edit app) }
     }
   })
 
@@ -52,6 +52,7 @@ fn handle_turn(edit app: App) {
     :over => {}
   }
 
+  if ui.is_pressed(:char('?')) { app.is_reading_rules = true }
   if ui.is_pressed(:char('u')) { app.undo() }
   if app.can_change_county() and ui.is_pressed(:char('n')) {
     app = App.new(County.new(county.random_number()), app.skill)
@@ -80,6 +81,21 @@ fn snipping_keys(edit app: App) {
 
   if is_any_pressed([:enter, :char(' ')]) { app.snip() }
   if is_any_pressed([:escape, :char('s')]) { app.put_down_scissors() }
+}
+
+fn rules_dialog(edit app: App) {
+  ui.dialog(
+    "rules",
+    "How to play",
+    width: :fixed(74),
+    () => ui.column(gap: 1, padding: (1, 0), () => {
+      for paragraph in commentary.rules { ui.text(paragraph) }
+      ui.label("Press Esc to go back.", style: dim)
+      if is_any_pressed([:escape, :enter, :char(' '), :char('?'), :char('q')]) {
+        app.is_reading_rules = false
+      }
+    }),
+  )
 }
 
 fn playing_screen(app: App) {
@@ -132,6 +148,7 @@ fn key_help(app: App) -> List<(Str, Str)> {
 
   if app.can_undo() { keys.push(("u", "undo")) }
   if app.can_change_county() { keys.push(("n", "new county")) }
+  keys.push(("?", "rules"))
   keys.push(("q", "quit"))
   keys
 }

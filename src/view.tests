@@ -168,3 +168,11 @@ test "n changes the county before a game or after it, but not during one" {
   picnic = Picnic.new(["a..."])
   expect picnic.press("n").contains("You      8")
 }
+
+test "? shows all of the rules, and the key that closes them doesn't move" {
+  var picnic = Picnic.new(["a..."])
+  before = picnic.screen()
+  rules = picnic.press("?")
+  expect rules.contains("Cover more meadow") and rules.contains("Press Esc to go back.")
+  expect picnic.press(each("\x1b", "\r", "?")) == before
+}
