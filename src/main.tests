@@ -2,6 +2,7 @@
 import sockets { FakeSignals }
 import system { FakeEnv, FakeLog, FakeStdin, FakeStdout }
 import unix { FakeTerminal }
+import extra/tui
 
 with Env = FakeEnv.new(),
   Log = FakeLog.new(),
@@ -9,6 +10,13 @@ with Env = FakeEnv.new(),
   Stdin = FakeStdin { input: [], stays_open: true },
   Stdout, Console = FakeStdout.new(),
   Terminal = FakeTerminal.new()
+
+// What was on the screen just before the program left it.
+fn last_screen(output: [u8]) -> Text {
+  var pane = tui.Pane.new(80, 24, 0)
+  _ = pane.push(output.cut_bytes("\x1b[?1049l").0)
+  pane.frame(0).text()
+}
 
 test "q quits, and the terminal is put back" {
   // If the q were lost, the program would rightly keep running.
@@ -41,6 +49,15 @@ test "--county chooses the map" {
   Env.arguments = ["--county", "42"]
   Stdin.after(1s, "q")
   expect main() == 0 and Stdout.out.contains("county 42")
+}
+
+test "--rival chooses the rival, who answers a move" {
+  run_as_written()
+  Env.arguments = ["--county", "42", "--rival", "cunning"]
+  Stdin.after(1s, "\r")
+  Stdin.after(5s, "q")
+  expect main() == 0 and Stdout.out.contains("cunning rival")
+  expect last_screen(Stdout.out).contains("Your rival unfolded")
 }
 
 test "a county's number can't be negative or a word" {

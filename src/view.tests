@@ -1,5 +1,7 @@
 // A Session runs the view with no terminal.
+import random
 import ./county { County }
+import ./positions { Moves, game_after }
 import ./sketch { sketch }
 
 const up = "\x1b[A"
@@ -175,4 +177,54 @@ test "? shows all of the rules, and the key that closes them doesn't move" {
   rules = picnic.press("?")
   expect rules.contains("Cover more meadow") and rules.contains("Press Esc to go back.")
   expect picnic.press(each("\x1b", "\r", "?")) == before
+}
+
+const some_keys: List<Text> = [
+  up,
+  down,
+  left,
+  right,
+  "\t",
+  back_tab,
+  "+",
+  "+",
+  "-",
+  "\r",
+  "\r",
+  "\r",
+  "s",
+  "\x1b",
+  "h",
+  "f",
+  "u",
+  "n",
+  "?",
+]
+
+test "whatever is pressed, the screen fits and Enter does what's previewed" (
+  seed: u16,
+  moves: Moves,
+) {
+  set_time_limit(120s)
+  county = County { ..County.new(seed), board: game_after(seed, moves).board }
+  var picnic = Picnic { app: App.new(county, :sleepy), session: ui.Session.new((80, 24)) }
+  var rng = random.new(seed)
+  for _ in 0..60 {
+    key = some_keys[rng.below(some_keys.size)]
+    shown = picnic.corner(26, 16)
+    before = copy picnic.app
+    screen = picnic.press(key)
+    expect not screen.contains("…")
+
+    if key == "\r" and before.phase is :aiming(_) and not before.is_reading_rules {
+      previewed = shown.sum(row => row.count("░░"))
+      gained = picnic.app.game.board.score(:you) - before.game.board.score(:you)
+      is_refused = before.game == picnic.app.game
+      expect is_refused == shown.any(row => row.contains("!!"))
+      expect is_refused or gained == previewed
+    }
+
+    // Give the computer time for about one move.
+    for _ in 0..12 { picnic.app.beat() }
+  }
 }

@@ -1,6 +1,5 @@
 // Types into the built program, PROGRAM, on a terminal of its own, and checks what it draws.
-//
-// Keep this to starting, a key or two and quitting. Test whole screens with a ui.Session.
+// It unfolds once, and then has the computer play the whole game out.
 import exec
 import net
 import settings
@@ -29,6 +28,11 @@ fn main() {
   terminal = Exec.stream(child, :input) else panic("it has no terminal")
   var screen = tui.Pane.new(80, 24, 0)
   wait_for(terminal, edit screen, "You      8")
+  terminal.add("\r".bytes)
+  wait_for(terminal, edit screen, "You unfolded")
+  wait_for(terminal, edit screen, "finish for me")
+  terminal.add("f".bytes)
+  wait_for(terminal, edit screen, "Neither of you can unfold")
   terminal.add("q".bytes)
 
   // Read to the end, since it can't end while the terminal's buffer is full.
