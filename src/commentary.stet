@@ -79,7 +79,7 @@ pub fn headline(app: App) -> Text {
 pub fn advice(app: App) -> Str {
   match app.phase {
     :aiming(strip) if app.game.board.refusal(:you, strip) is not none => {
-      "The cloth marked !! would land on ><. Press s to snip it out, or try another strip."
+      "The cloth marked !! would land on ><. Snip it with s, or try another strip."
     }
     :aiming(_) if not app.can_undo() => "Yours is the red blanket. Press ? for the rules."
     :snipping(strip, hole) if app.game.board.lifts(:you, strip, hole) => {

@@ -43,7 +43,7 @@ pub fn ground_tile(ground: Ground) -> Tile {
   }
 }
 
-pub table arrow(direction: Direction) -> Str {
+table arrow(direction: Direction) -> Str {
   :north => "↑↑"
   :east  => "→→"
   :south => "↓↓"
@@ -51,8 +51,6 @@ pub table arrow(direction: Direction) -> Str {
 }
 
 pub fn new_cloth_tile(color: Color) -> Tile { tile("░░", color, :numbered(230)) }
-pub fn clash_tile() -> Tile { tile("><", black, yellow) }
-pub fn snag_tile(color: Color) -> Tile { tile("!!", yellow, color) }
 pub fn reach_tile() -> Tile { tile("· ", :numbered(157), grass) }
 
 // Dots the meadow that any of the user's unfoldings could cover.
@@ -79,8 +77,8 @@ fn mark_strip(edit marks: Map<Square, Tile>, board: Board, player: Player, strip
   }
 
   for square in preview.snags {
-    marks[square] = snag_tile(dye_at(board, square))
-    marks[strip.edge.reflect(square)] = clash_tile()
+    marks[square] = tile("!!", yellow, black)
+    marks[strip.edge.reflect(square)] = tile("><", black, yellow)
   }
 }
 

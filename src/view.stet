@@ -125,8 +125,11 @@ fn side_panel(app: App) {
   ui.spacer()
   legend_line(picture.new_cloth_tile(picture.dye(:you, :middle)), "new cloth")
   legend_line(picture.reach_tile(), "within reach")
-  legend_line(picture.ground_tile(:steeple), "steeple")
-  legend_line(picture.ground_tile(:pond), "pond")
+  ui.row(gap: 2, () => {
+    legend_line(picture.ground_tile(:steeple), "steeple")
+    legend_line(picture.ground_tile(:pond), "pond")
+  })
+
   legend_line(picture.ground_tile(:molehill), "molehill")
 }
 
