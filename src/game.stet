@@ -38,6 +38,22 @@ pub fn Game.new(take board: Board, first: Player = :you) -> Game {
 pub fn Game.play(edit self, move: Move) {
   require @turn is not none
 
+  // A move is refused only by the board's rules, as they apply to the player on turn.
+  claim if old @turn is some(mover) {
+    succeeds == match move {
+      :unfold(strip) => (old @board).refusal(mover, strip) is none
+      :snip(hole) => (old @board).at(hole).is_cloth_of(mover)
+    }
+  }
+
+  // Whatever the move, it leaves the obstacles and the other player's cloth alone.
+  claim if old @turn is some(mover) {
+    every square: Square {
+      ground = (old @board).at(square)
+      if ground != :meadow and not ground.is_cloth_of(mover) { @board.at(square) == ground }
+    }
+  }
+
   // A refused move costs nothing, not even the turn.
   claim if fails { self == old self }
 
