@@ -35,11 +35,11 @@ pub fn ground_tile(ground: Ground) -> Tile {
   match ground {
     :meadow => tile("  ", grass, grass)
     :steeple => tile("/\\", white, :numbered(240))
-    :pond => tile("≈≈", :numbered(195), :numbered(32))
+    :pond => tile("≈≈", white, :numbered(32))
     :molehill => tile("()", :numbered(180), :numbered(94))
     :cloth(:you, shade) => tile("██", dye(:you, shade), dye(:you, shade))
     :cloth(:rival, shade) => tile("▒▒", dye(:rival, shade), dye(:rival, shade))
-    :off_map => tile("##", :numbered(28), :numbered(22))
+    :off_map => tile("##", :numbered(28), :numbered(234))
   }
 }
 
@@ -51,7 +51,7 @@ table arrow(direction: Direction) -> Str {
 }
 
 pub fn new_cloth_tile(color: Color) -> Tile { tile("░░", color, :numbered(230)) }
-pub fn reach_tile() -> Tile { tile("· ", :numbered(157), grass) }
+pub fn reach_tile() -> Tile { tile("· ", white, grass) }
 
 // Dots the meadow that any of the user's unfoldings could cover.
 fn mark_reach(edit marks: Map<Square, Tile>, board: Board, choices: [Strip]) {
