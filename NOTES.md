@@ -21,3 +21,15 @@
    first. And every game does end.
 6. Whoever covers the most meadow wins.
 7. I can preview every unfolding that's open to me, and what I see is what I get.
+
+## Other rules
+- The map is 26 by 16, with eight steeples and four ponds, and looks the same upside down. Each
+  blanket starts as eight squares. All other ground is meadow.
+- Parishes only give names to the places where moves are made. They don't affect the score.
+- A strip takes all of the player's cloth in its rectangle, even pieces that aren't joined to the
+  edge. A snip may cut a blanket in two, or take its last square.
+- A player who can't unfold any more, even by snipping, is skipped for the rest of the game.
+- An edge with no open meadow in front of it isn't offered. One that's partly blocked is, so that
+  the player can see what to snip.
+- A turn starts on the largest unfolding, or after a snip, on the strip that it was made for.
+- The rival always makes the same move in the same position. Games aren't saved.
