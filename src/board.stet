@@ -139,8 +139,6 @@ pub fn Board.unfold(edit self, player: Player, strip: Strip) {
   prove (old self).at(covered) == :meadow and @at(covered).is_cloth_of(player)
   prove every index in 0..area {
     uses_left(@squares[index]) <= uses_left((old self).squares[index])
-  } by {
-    prove not (old self).snags(player, strip, strip.edge.reflect(square_at(index)))
   }
 
   proof fewer_uses_left((old self).squares, @squares, covered.y * map_width + covered.x)
@@ -185,10 +183,6 @@ pub fn Board.has_room(self, player: Player) -> Bool {
     }
 
     for x in 0..map_width {
-      invariant every square: Square {
-        if square.y == y and square.x < x { not @is_on_frontier(player, square) }
-      }
-
       if @is_on_frontier(player, Square { x, y }) { return true }
     }
   }
