@@ -46,6 +46,23 @@ pub fn Game.play(edit self, move: Move) {
     }
   }
 
+  // The move that's made is the one that was asked for.
+  claim if succeeds and old @turn is some(mover) and move is :unfold(strip) {
+    every square: Square {
+      if square.is_on_map() {
+        source = strip.edge.reflect(square)
+        is_covered = (old @board).lifts(mover, strip, source)
+        @board.at(square) == (old @board).at(if is_covered { source } else { square })
+      }
+    }
+  }
+
+  claim if succeeds and move is :snip(hole) {
+    every square: Square {
+      @board.at(square) == if square == hole { :molehill } else { (old @board).at(square) }
+    }
+  }
+
   // Whatever the move, it leaves the obstacles and the other player's cloth alone.
   claim if old @turn is some(mover) {
     every square: Square {
