@@ -31,5 +31,8 @@
 - A player who can't unfold any more, even by snipping, is skipped for the rest of the game.
 - An edge with no open meadow in front of it isn't offered. One that's partly blocked is, so that
   the player can see what to snip.
-- A turn starts on the largest unfolding, or after a snip, on the strip that it was made for.
+- A turn starts on the largest unfolding, or after a snip, on the strip that it was made for. That's
+  the one on show under the scissors, which after a hint is the one that the hint means to unfold. If
+  it has lost a corner or still lacks one, the turn starts on the narrowest edge that takes in its
+  hem. If none of its hem faces open meadow any more, the turn starts on the largest unfolding.
 - The rival always makes the same move in the same position. Games aren't saved.

@@ -34,14 +34,18 @@ pub fn strips_behind(board: Board, player: Player, edge: Edge) -> List<Strip> {
   strips
 }
 
+fn faces_meadow(board: Board, player: Player, edge: Edge) -> Bool {
+  not preview(board, player, Strip { edge, depth: 1 }).clear.is_empty()
+}
+
 // A strip for each of the player's edges that has some meadow in front of it, with the largest
 // unfolding first. It's the deepest that fits, or the thinnest if none does. Edges that are refused
 // come last, and are listed so that the player can see what to snip.
 pub fn choices(board: Board, player: Player) -> List<Strip> {
   var found = List<(Strip, Int)>()
   for edge in stretches(board, player, (line, lane) => board.has_hem(player, line, lane)) {
+    if not faces_meadow(board, player, edge) { continue }
     var best = Strip { edge, depth: 1 }, size = 0
-    if preview(board, player, best).clear.is_empty() { continue }
     for strip in strips_behind(board, player, edge) {
       Preview { clear, snags } = preview(board, player, strip)
       if not snags.is_empty() { break }
@@ -54,16 +58,17 @@ pub fn choices(board: Board, player: Player) -> List<Strip> {
   found.sorted_by(((_, size)) => -size).map(((strip, _)) => strip)
 }
 
-// The strip that the player can choose now that's most like `wanted`. A snip can move the corners
-// of an edge, or take the last cloth from a strip's far end.
+// The strip that the player can choose now that's most like `wanted`, whose corners may have been
+// snipped off, or not made yet. Its edge is the narrowest that takes in what's left of `wanted`'s
+// hem. Returns none if that has no meadow in front of it.
 pub fn nearest(board: Board, player: Player, wanted: Strip) -> Strip? {
-  on_same_line = choices(board, player).filter(choice => {
-    choice.edge.facing == wanted.edge.facing and choice.edge.line == wanted.edge.line
+  if not faces_meadow(board, player, wanted.edge) { return none }
+  hem = cloth_behind(board, player, wanted.edge, 0)
+  wide_enough = choices(board, player).filter(choice => {
+    choice.edge.facing == wanted.edge.facing
+      and hem.all(square => Strip { ..choice, depth: 1 }.has(square))
   })
 
-  closest = try on_same_line.min_by(choice => {
-    (choice.edge.first - wanted.edge.first).abs() + (choice.edge.last - wanted.edge.last).abs()
-  })
-
+  closest = try wide_enough.min_by(choice => choice.edge.last - choice.edge.first)
   strips_behind(board, player, closest.edge).last_where(strip => strip.depth <= wanted.depth)
 }

@@ -15,6 +15,12 @@ test "a depth that adds no cloth is skipped" {
   expect strips_behind(sketch([".a^a..."]), :you, edge).map(strip => Int(strip.depth)) == [1, 3]
 }
 
+test "a strip that still lacks a corner is nearest to the edge that it's part of" {
+  board = sketch(["aoaaaaaaa", ".^.^^^^^^"])
+  expect nearest(board, :you, strip_of(:south, 1, 2, 2, depth: 1))
+    == strip_of(:south, 1, 2, 8, depth: 1)
+}
+
 test "every unfolding can be chosen, and does what its preview shows" (seed: u16, moves: Moves) {
   board = game_after(seed, moves).board
   expect choices(board, :you).is_empty() == not board.has_room(:you)

@@ -11,7 +11,8 @@ import ./rival { Skill }
 pub type Phase =
   // The user is looking at what this strip would do.
   | aiming(Strip)
-  // The user is holding the scissors over this square, with the strip still on show.
+  // The user is holding the scissors over this square, with the strip that the snip is for on show.
+  // After a hint, that strip may not have its corners yet.
   | snipping(Strip, Square)
   // The computer has chosen a move, and has been showing it for this many beats.
   | watching(Player, Move, Int)
@@ -132,7 +133,7 @@ pub fn App.pick_up_scissors(edit self) {
 }
 
 pub fn App.put_down_scissors(edit self) {
-  if @phase is :snipping(strip, _) { @phase = :aiming(strip) }
+  if @phase is :snipping(strip, _) { @phase = :aiming(@opening_aim(strip)) }
 }
 
 pub fn App.move_scissors(edit self, direction: Direction) {
@@ -154,7 +155,7 @@ pub fn App.hint(edit self) {
   plan = @computer_plan(:you)
   @phase = match plan.first_move() {
     :unfold(strip) => :aiming(strip)
-    :snip(hole) => :snipping(@opening_aim(plan.strip), hole)
+    :snip(hole) => :snipping(plan.strip, hole)
   }
 }
 

@@ -1,7 +1,9 @@
 // A Session runs the view with no terminal.
 import random
+import ./board { Board }
 import ./county { County }
 import ./positions { Moves, game_after }
+import ./rival { Skill }
 import ./sketch { sketch }
 
 const up = "\x1b[A"
@@ -12,10 +14,12 @@ const back_tab = "\x1b[Z"
 
 type Picnic { app: App, session: ui.Session }
 
-fn Picnic.new(rows: [Str]) -> Picnic {
-  county = County { ..County.new(1), board: sketch(rows) }
-  Picnic { app: App.new(county, :keen), session: ui.Session.new((80, 24)) }
+fn Picnic.on(board: Board, skill: Skill = :keen, number: u16 = 1) -> Picnic {
+  county = County { ..County.new(number), board }
+  Picnic { app: App.new(county, skill), session: ui.Session.new((80, 24)) }
 }
+
+fn Picnic.new(rows: [Str]) -> Picnic { Picnic.on(sketch(rows)) }
 
 fn Picnic.screen(edit self) -> Text {
   edit app = @app
@@ -129,6 +133,34 @@ test "the aim follows an edge whose corner was snipped off" {
   expect other.press(right + "s\r+").contains("2 deep: covers 2 squares")
 }
 
+test "after a hinted snip makes a corner, the turn starts on the strip that it freed" {
+  var picnic = Picnic.on(County.new(11).board)
+  for _ in 0..6 {
+    _ = picnic.press("h\r")
+    _ = picnic.wait()
+  }
+
+  screen = picnic.screen()
+  expect screen.contains("You snipped a hole")
+  expect screen.contains("Edge 2 of 3 facing south, 3 deep: covers 15 squares.")
+  expect picnic.press("h") == screen
+}
+
+test "a hinted snip shows the strip that it's for, and Esc goes back to a whole edge" {
+  var picnic = Picnic.new(["a^", "a.", "a."])
+  _ = picnic.press("h")
+  expect picnic.corner(2, 3) == [`8</\`, "→→░░", "→→░░"]
+  expect picnic.press("\x1b").contains("Edge 1 of 1 facing east, 1 deep: refused")
+  expect picnic.corner(2, 3) == ["!!><", "→→░░", "→→░░"]
+}
+
+test "if a snip takes the last of an edge, the turn starts on the largest unfolding" {
+  var picnic = Picnic.new(["a.", "~~", "a.", "~~", "aaa..."])
+  _ = picnic.press("\t\t")
+  expect picnic.corner(2, 3) == ["→→░░", "≈≈≈≈", "██· "]
+  expect picnic.press("s\r").contains("covers 3 squares")
+}
+
 test "the scissors stay on the map, cut only your cloth, and can be put down" {
   var picnic = Picnic.new(["a.R"])
   before = copy picnic.app
@@ -206,8 +238,7 @@ test "whatever is pressed, the screen fits and Enter does what's previewed" (
   moves: Moves,
 ) {
   set_time_limit(120s)
-  county = County { ..County.new(seed), board: game_after(seed, moves).board }
-  var picnic = Picnic { app: App.new(county, :sleepy), session: ui.Session.new((80, 24)) }
+  var picnic = Picnic.on(game_after(seed, moves).board, :sleepy, seed)
   var rng = random.new(seed)
   for _ in 0..60 {
     key = some_keys[rng.below(some_keys.size)]
