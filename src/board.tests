@@ -1,3 +1,5 @@
+import ./model
+import ./positions { Moves, game_after }
 import ./sketch { sketch, strip_of }
 
 fn unfolded(rows: [Str], strip: Strip) -> Board {
@@ -91,4 +93,54 @@ test "only the player's own cloth can be snipped" {
 test "a player has room if their cloth touches meadow, and not just at a corner" {
   expect sketch(["a^", "a.", "a^"]).has_room(:you)
   expect not sketch(["aR", "^."]).has_room(:you) and sketch(["aR", "^."]).has_room(:rival)
+}
+
+// Compares the board with the model on every edge whose line and lanes are within `reach`, and on
+// each depth up to the first that's refused.
+fn expect_same_as_model(board: Board, player: Player, reach: Int) {
+  var edges = Set<Edge>()
+  for facing in Direction.all {
+    for line in 0..=reach {
+      for first in 0..reach {
+        for last in 0..reach {
+          edge = Edge { facing, line, first, last }
+          if board.has_edge(player, edge) { edges.add(edge) }
+        }
+      }
+    }
+  }
+
+  expect edges == Set.of(model.edges(board, player))
+  for edge in edges {
+    for depth in 1..=reach {
+      strip = Strip { edge, depth }
+      var after = copy board
+      expected = model.unfolded(board, player, strip) else {
+        expect after.unfold(player, strip) fails :blocked
+        break
+      }
+
+      after.unfold(player, strip)
+      expect after == expected
+    }
+  }
+}
+
+test "every blanket that fits in three by three unfolds as the model says" {
+  set_time_limit(120s)
+  field = sketch([".....R", "......", "......", "....^.", "......", ".o...."])
+  for shape in 0..512 {
+    board = Board.new(square => {
+      Square { x, y } = square
+      is_cloth = 1 <= x <= 3 and 1 <= y <= 3 and ((shape >> (3 * (y - 1) + x - 1)) & 1) == 1
+      if is_cloth { :cloth(:you, Shade.all[(x + y) % 3]) } else { field.at(square) }
+    })
+
+    expect_same_as_model(board, :you, reach: 5)
+  }
+}
+
+test "edges and unfoldings are the model's" (seed: u16, moves: Moves, player: Player) {
+  set_time_limit(120s)
+  expect_same_as_model(game_after(seed, moves).board, player, reach: 26)
 }

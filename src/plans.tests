@@ -1,4 +1,5 @@
-import ./positions { Moves, every_unfolding, game_after, squares_that_differ }
+import ./model { every_unfolding }
+import ./positions { Moves, game_after, squares_that_differ }
 import ./sketch { sketch, strip_of }
 
 test "a plan snips the square that would land on a steeple" {

@@ -1,9 +1,9 @@
-// Positions from real games, and a slow model of unfolding, for tests.
+// Positions from real games, for tests.
 import random
 import ./board { Board, Player }
 import ./county { County }
 import ./game { Game }
-import ./geometry { Direction, Edge, Square, Strip }
+import ./geometry { Square }
 import ./plans
 
 // Enough to reach the end of most random games.
@@ -19,30 +19,6 @@ pub fn game_after(seed: u16, moves: Int) -> Game {
   }
 
   game
-}
-
-// Every board that one unfolding leads to, found by asking the board about every strip there is.
-pub fn every_unfolding(board: Board, player: Player) -> Set<Board> {
-  var results = Set<Board>()
-  for facing in Direction.all {
-    for line in 0..=26 {
-      for first in 0..26 {
-        for last in first..26 {
-          edge = Edge { facing, line, first, last }
-          if not board.has_edge(player, edge) { continue }
-          for depth in 1..=26 {
-            var after = copy board
-
-            // A deeper strip includes this one, so it would be refused too.
-            after.unfold(player, Strip { edge, depth }) catch _ { break }
-            results.add(after)
-          }
-        }
-      }
-    }
-  }
-
-  results
 }
 
 pub fn squares_that_differ(a: Board, b: Board) -> Set<Square> {
