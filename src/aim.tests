@@ -1,5 +1,5 @@
 import ./model { every_unfolding }
-import ./positions { Moves, game_after, squares_that_differ }
+import ./positions { Moves, each_position, squares_that_differ }
 import ./sketch { sketch, strip_of }
 
 test "the largest unfolding comes first, and a refused edge last" {
@@ -23,7 +23,7 @@ test "a strip that still lacks a corner is nearest to the edge that it's part of
 }
 
 test "every unfolding can be chosen, and does what its preview shows" (seed: u16, moves: Moves) {
-  board = game_after(seed, moves).board
+  board = each_position(seed, moves).board
   expect choices(board, :you).is_empty() == not board.has_room(:you)
 
   var results = Set<Board>()

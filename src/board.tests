@@ -1,5 +1,5 @@
 import ./model
-import ./positions { Moves, game_after }
+import ./positions { Moves, each_position }
 import ./sketch { sketch, strip_of }
 
 fn unfolded(rows: [Str], strip: Strip) -> Board {
@@ -142,5 +142,5 @@ test "every blanket that fits in three by three unfolds as the model says" {
 
 test "edges and unfoldings are the model's" (seed: u16, moves: Moves, player: Player) {
   set_time_limit(120s)
-  expect_same_as_model(game_after(seed, moves).board, player, reach: 26)
+  expect_same_as_model(each_position(seed, moves).board, player, reach: 26)
 }

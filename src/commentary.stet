@@ -40,7 +40,7 @@ fn verdict(app: App, strip: Strip) -> Text {
   board = app.game.board
   preview = aim.preview(board, :you, strip)
   match preview.snags.first() {
-    some(snag) => "refused, as it would cover {obstacle_name(board.at(strip.edge.reflect(snag)))}"
+    some(snag) => "refused, as it hits {obstacle_name(board.at(strip.edge.reflect(snag)))}"
     none => "covers {squares(preview.clear.size)}"
   }
 }

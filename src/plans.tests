@@ -1,5 +1,5 @@
 import ./model { every_unfolding }
-import ./positions { Moves, game_after, squares_that_differ }
+import ./positions { Moves, each_position, game_after, ragged_game_after, squares_that_differ }
 import ./sketch { sketch, strip_of }
 
 test "a plan snips the square that would land on a steeple" {
@@ -17,7 +17,7 @@ test "a plan snips corners into an edge that's mostly blocked" {
 }
 
 test "every plan works, and covers what it says" (seed: u16, moves: Moves, player: Player) {
-  board = game_after(seed, moves).board
+  board = each_position(seed, moves).board
   found = all(board, player, 3)
   expect found.is_empty() == not board.has_room(player)
   for plan in found {
@@ -30,7 +30,7 @@ test "every plan works, and covers what it says" (seed: u16, moves: Moves, playe
 }
 
 test "no unfolding is missed" (seed: u16, moves: Moves, player: Player) {
-  board = game_after(seed, moves).board
+  board = each_position(seed, moves).board
   var results = Set<Board>()
   for plan in all(board, player, 2).filter(plan => plan.snips.is_empty()) {
     var after = copy board
@@ -41,4 +41,8 @@ test "no unfolding is missed" (seed: u16, moves: Moves, player: Player) {
   expect results == every_unfolding(board, player)
 }
 
-test "a game of random moves ends" (seed: u16) { expect game_after(seed, 832).turn is none }
+test "a game of random moves ends" (seed: u16) {
+  set_time_limit(120s)
+  expect game_after(seed, 832).turn is none
+  expect ragged_game_after(seed, 832).turn is none
+}

@@ -1,6 +1,6 @@
 import ./county { County }
 import ./game { Move }
-import ./positions { Moves, game_after }
+import ./positions { Moves, each_position }
 import ./sketch { sketch, strip_of }
 
 fn chosen_move(rows: [Str], skill: Skill) -> Move? {
@@ -20,7 +20,7 @@ fn duel(county: Int, first: Skill, second: Skill) -> Int {
 
 test "it has a legal move whenever it's on turn" (seed: u16, moves: Moves, skill: Skill) {
   set_time_limit(120s)
-  var game = game_after(seed, moves)
+  var game = each_position(seed, moves)
   player = game.turn else return
   plan = choose_plan(game.board, player, skill) else panic("it found no plan")
   expect game.play(plan.first_move()) succeeds

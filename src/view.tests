@@ -2,7 +2,8 @@
 import random
 import ./board { Board }
 import ./county { County }
-import ./positions { Moves, game_after }
+import ./geometry { Square }
+import ./positions { Moves, cloth_of, each_position }
 import ./rival { Skill }
 import ./sketch { sketch }
 
@@ -91,13 +92,19 @@ test "a refused unfolding says why, shows where, and doesn't use the turn" {
     each(("^", "a steeple"), ("~", "a pond"), ("o", "a molehill"), ("R", "your rival's cloth"))
   var picnic = Picnic.new(["aa..", "aa.{thing}"])
   before = copy picnic.app.game
-  expect picnic.press("+\r").contains("2 deep: refused, as it would cover {name}.")
+  expect picnic.press("+\r").contains("2 deep: refused, as it hits {name}.")
   expect picnic.corner(4, 2) == ["::→→░░░░", "!!→→░░><"] and picnic.app.game == before
+}
+
+test "the reason for a refusal fits on the screen, however many edges there are" {
+  var picnic = Picnic.new(["a~a~a~a~a", "R........"])
+  expect picnic.press(down.repeat(13))
+    .contains("Edge 14 of 14 facing south, 1 deep: refused, as it hits your rival's cloth.")
 }
 
 test "cloth that would hang over the map's edge is marked on the hedge" {
   var picnic = Picnic.new([".aa"])
-  expect picnic.press("+").contains("cover the map's edge")
+  expect picnic.press("+").contains("hits the map's edge")
   expect picnic.screen().lines()[2].starts_with("><░░←←!!")
 }
 
@@ -159,6 +166,12 @@ test "if a snip takes the last of an edge, the turn starts on the largest unfold
   _ = picnic.press("\t\t")
   expect picnic.corner(2, 3) == ["→→░░", "≈≈≈≈", "██· "]
   expect picnic.press("s\r").contains("covers 3 squares")
+}
+
+test "if you snip your last square, the rival plays on alone" {
+  var picnic = Picnic.new(["a..R"])
+  expect picnic.press("s\r").contains("You can't unfold any more")
+  expect picnic.wait().contains("Your rival takes the county, by 3 to 0.")
 }
 
 test "the scissors stay on the map, cut only your cloth, and can be put down" {
@@ -238,7 +251,7 @@ test "whatever is pressed, the screen fits and Enter does what's previewed" (
   moves: Moves,
 ) {
   set_time_limit(120s)
-  var picnic = Picnic.on(game_after(seed, moves).board, :sleepy, seed)
+  var picnic = Picnic.on(each_position(seed, moves).board, :sleepy, seed)
   var rng = random.new(seed)
   for _ in 0..60 {
     key = some_keys[rng.below(some_keys.size)]
@@ -258,4 +271,38 @@ test "whatever is pressed, the screen fits and Enter does what's previewed" (
     // Give the computer time for about one move.
     for _ in 0..12 { picnic.app.beat() }
   }
+}
+
+fn Picnic.snip_at(edit self, hole: Square) {
+  _ = @press("s")
+  :snipping(_, start) = @app.phase else panic("s picks up the scissors")
+  (dx, dy) = (hole.x - start.x, hole.y - start.y)
+  across = (if dx < 0 { left } else { right }).repeat(dx.abs())
+  along = (if dy < 0 { up } else { down }).repeat(dy.abs())
+  _ = @press(across + along + "\r")
+}
+
+test "a game in which you cut your blanket to rags ends, and the most cloth wins" (seed: u16) {
+  set_time_limit(120s)
+  var picnic = Picnic.on(County.new(seed).board, :sleepy, seed), rng = random.new(seed)
+  var hints_left = rng.below(10)
+  while picnic.app.phase is :aiming(_) {
+    if hints_left > 0 or rng.chance(0.3) {
+      hints_left -= 1
+      _ = picnic.press("h\r")
+    } else {
+      hole = rng.choice(cloth_of(picnic.app.game.board, :you)) else panic("you have cloth")
+      picnic.snip_at(hole)
+      expect picnic.app.game.board.at(hole) == :molehill
+    }
+
+    while picnic.app.phase is :watching(_, _, _) { picnic.app.beat() }
+  }
+
+  yours = cloth_of(picnic.app.game.board, :you).size
+  theirs = cloth_of(picnic.app.game.board, :rival).size
+  screen = picnic.screen()
+  expect screen.contains("The county is yours, by {yours} to {theirs}!") == (yours > theirs)
+  expect screen.contains("rival takes the county, by {theirs} to {yours}.") == (yours < theirs)
+  expect screen.contains("It's a draw, at {yours} each.") == (yours == theirs)
 }
