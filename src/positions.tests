@@ -52,7 +52,8 @@ fn unfold_any(edit game: Game, player: Player, edit rng: random.Rng) -> Bool {
 }
 
 // Each square is drawn by itself, so there are scraps of cloth everywhere, even along the hedge.
-fn scattered(seed: u16) -> Board {
+// Beyond `span` squares from one corner of the map, it's all pond.
+fn scattered(seed: u16, span: Int) -> Board {
   var rng = random.new(seed)
   var bag: List<Ground> = [:steeple, :pond, :molehill]
   bag.grow_by(rng.between(1, 60), :meadow)
@@ -61,17 +62,21 @@ fn scattered(seed: u16) -> Board {
     for shade in Shade.all { bag.grow_by(copies, :cloth(player, shade)) }
   }
 
-  Board.new(_ => bag[rng.below(bag.size)])
+  corner = Square { x: 25 * rng.below(2), y: 15 * rng.below(2) }
+  Board.new(square => {
+    is_near = (square.x - corner.x).abs() < span and (square.y - corner.y).abs() < span
+    if is_near { bag[rng.below(bag.size)] } else { :pond }
+  })
 }
 
 type PositionKind = planned | ragged | scattered
 
 // A test that calls this runs once for each kind of position.
-pub fn each_position(seed: u16, moves: Moves) -> Game {
+pub fn each_position(seed: u16, moves: Moves, scatter_span: Int = 26) -> Game {
   match each(PositionKind.all) {
     :planned => game_after(seed, moves)
     :ragged => ragged_game_after(seed, moves)
-    :scattered => Game.new(scattered(seed), first: Player.all[moves % 2])
+    :scattered => Game.new(scattered(seed, scatter_span), first: Player.all[moves % 2])
   }
 }
 

@@ -2,8 +2,10 @@
 import random
 import ./board { Board }
 import ./county { County }
-import ./geometry { Square }
-import ./positions { Moves, cloth_of, each_position }
+import ./drawn_map { DrawnMap }
+import ./geometry { Edge, Square, Strip }
+import ./model
+import ./positions { Moves, all_squares, cloth_of, each_position, squares_that_differ }
 import ./rival { Skill }
 import ./sketch { sketch }
 
@@ -22,10 +24,13 @@ fn Picnic.on(board: Board, skill: Skill = :keen, number: u16 = 1) -> Picnic {
 
 fn Picnic.new(rows: [Str]) -> Picnic { Picnic.on(sketch(rows)) }
 
-fn Picnic.screen(edit self) -> Text {
+fn Picnic.frame(edit self) -> tui.Frame {
   edit app = @app
-  @session.render((edit provider) => with ui.View = edit provider { show(edit app) }).text()
+  @session.render((edit provider) => with ui.View = edit provider { show(edit app) })
 }
+
+fn Picnic.screen(edit self) -> Text { @frame().text() }
+fn Picnic.map(edit self) -> DrawnMap { DrawnMap.read_from(@frame()) }
 
 fn Picnic.press(edit self, keys: Str) -> Text {
   @session.send_keys(keys)
@@ -255,17 +260,15 @@ test "whatever is pressed, the screen fits and Enter does what's previewed" (
   var rng = random.new(seed)
   for _ in 0..60 {
     key = some_keys[rng.below(some_keys.size)]
-    shown = picnic.corner(26, 16)
+    shown = picnic.map()
     before = copy picnic.app
     screen = picnic.press(key)
     expect not screen.contains("…")
 
     if key == "\r" and before.phase is :aiming(_) and not before.is_reading_rules {
-      previewed = shown.sum(row => row.count("░░"))
-      gained = picnic.app.game.board.score(:you) - before.game.board.score(:you)
       is_refused = before.game == picnic.app.game
-      expect is_refused == shown.any(row => row.contains("!!"))
-      expect is_refused or gained == previewed
+      expect is_refused == shown.has_snags()
+      expect is_refused or picnic.app.game.board == shown.board_with_new_cloth()
     }
 
     // Give the computer time for about one move.
@@ -305,4 +308,88 @@ test "a game in which you cut your blanket to rags ends, and the most cloth wins
   expect screen.contains("The county is yours, by {yours} to {theirs}!") == (yours > theirs)
   expect screen.contains("rival takes the county, by {theirs} to {yours}.") == (yours < theirs)
   expect screen.contains("It's a draw, at {yours} each.") == (yours == theirs)
+}
+
+fn Picnic.aim(self) -> Strip {
+  :aiming(strip) = @app.phase else panic("it's your turn")
+  strip
+}
+
+// Presses a key until the aim comes round to an edge that it has been at, and returns those edges.
+fn Picnic.tour(edit self, key: Str, visit: fn(edit Picnic)) -> Set<Edge> {
+  var edges = Set<Edge>()
+  loop {
+    _ = @press(key)
+    if edges.has(@aim().edge) { return edges }
+    edges.add(@aim().edge)
+    visit(edit self)
+  }
+}
+
+// The boards that are previewed at this depth, and at each one that - leads to.
+fn Picnic.previews_from_here(edit self) -> List<Board> {
+  var boards = List<Board>()
+  loop {
+    (shown, strip) = (@map(), @aim())
+    snags = all_squares().filter(square => @app.game.board.snags(:you, strip, square))
+    expect shown.marked("!!") == Set.of(snags)
+    if snags.is_empty() {
+      var after = copy @app
+      after.unfold()
+      expect after.game.board == shown.board_with_new_cloth()
+      boards.push(after.game.board)
+    }
+
+    if strip.depth == 1 { return boards }
+    _ = @press("-")
+    expect @aim().depth < strip.depth
+  }
+}
+
+test "the keys reach every unfolding, and each does just what's drawn" (seed: u16, moves: Moves) {
+  set_time_limit(120s)
+
+  // A whole map of scraps has hundreds of edges, and each takes several screens.
+  board = each_position(seed, moves, scatter_span: 7).board
+  if not board.has_room(:you) { return }
+  var picnic = Picnic.on(board, :sleepy), previewed = Set<Board>()
+  by_tab = picnic.tour("\t", (edit visited) => previewed.extend(visited.previews_from_here()))
+  expect previewed == model.every_unfolding(board, :you)
+
+  var by_arrows = Set<Edge>()
+  for key in [up, down, left, right] {
+    by_arrows.add_all(picnic.tour(key, (edit _) => {}))
+  }
+
+  expect by_arrows == by_tab and picnic.tour(back_tab, (edit _) => {}) == by_tab
+}
+
+test "a turn starts on the largest unfolding, with dots on all the others" (
+  seed: u16,
+  moves: Moves,
+) {
+  board = each_position(seed, moves).board
+  covers = model.every_unfolding(board, :you).map(after => squares_that_differ(board, after))
+  largest = covers.map(squares => squares.size).max() else return
+  var picnic = Picnic.on(board)
+  shown = picnic.map()
+  expect shown.marked("░░").size == largest
+  expect shown.marked("░░").union(shown.marked("· "))
+    == Set.of(covers.flat_map(squares => squares.keys()))
+}
+
+test "the rival makes the move that it has shown" (seed: u16, moves: Moves) {
+  set_time_limit(120s)
+  var picnic = Picnic.on(each_position(seed, moves).board, :sleepy)
+  _ = picnic.press("s\r")
+  if picnic.app.game.turn != :rival { return }
+  before = copy picnic.app.game.board
+  var shown = picnic.map()
+  while picnic.app.game.board == before {
+    shown = picnic.map()
+    picnic.app.beat()
+  }
+
+  expect shown.marked("░░").union(shown.marked("8<"))
+    == squares_that_differ(before, picnic.app.game.board)
 }
