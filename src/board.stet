@@ -1,6 +1,8 @@
 // What lies on each square of the map, and the moves that change it.
 import ./geometry { Direction, Edge, Square, Strip, map_height, map_width }
 
+part proofs/board
+
 pub type Player = you | rival
 
 // The check that's woven into the cloth. It only serves to make the reflections visible.
@@ -21,6 +23,14 @@ pub type Board { squares: List<Ground> } where squares.size == area
 
 fn square_at(index: Int) -> Square { Square { x: index % map_width, y: index / map_width } }
 
+// Each square of the map, once.
+pub spec fn map_squares() -> List<Square> {
+  claim result.size == area
+  claim every index in 0..area { result[index] == square_at(index) }
+
+  range_list(0, area).map(index => Square { x: index % map_width, y: index / map_width })
+}
+
 pub fn Board.new(ground_at: fn(Square) -> Ground) -> Board {
   Board { squares: List.filled_by(area, index => ground_at(square_at(index))) }
 }
@@ -29,8 +39,14 @@ pub fn Board.at(self, square: Square) -> Ground {
   if square.is_on_map() { @squares[square.y * map_width + square.x] } else { :off_map }
 }
 
+pub spec fn Board.cloth_on_map(self, player: Player) -> Int {
+  map_squares().count(square => @at(square) is :cloth(owner, _) and owner == player)
+}
+
 // The number of squares of meadow that the player's blanket covers.
 pub fn Board.score(self, player: Player) -> Size {
+  claim result == @cloth_on_map(player)
+
   @squares.count(ground => ground.is_cloth_of(player))
 }
 
@@ -44,19 +60,6 @@ pub spec fn Board.most_moves_left(self) -> Int {
   claim result >= 0
 
   @squares.sum(uses_left)
-}
-
-proof fn fewer_uses_left(before: [Ground], after: [Ground], changed: Int) {
-  require before.size == after.size
-  require every index in 0..before.size { uses_left(after[index]) <= uses_left(before[index]) }
-  claim after.sum(uses_left) <= before.sum(uses_left)
-  claim if 0 <= changed < before.size and uses_left(after[changed]) < uses_left(before[changed]) {
-    after.sum(uses_left) < before.sum(uses_left)
-  }
-
-  if before.size > 0 {
-    fewer_uses_left(before[..before.size - 1], after[..after.size - 1], changed)
-  }
 }
 
 // Whether the player's blanket ends at the edge's line in this lane.
@@ -76,6 +79,10 @@ pub fn Board.has_edge(self, player: Player, edge: Edge) -> Bool {
 // Whether unfolding the strip would copy this square.
 pub fn Board.lifts(self, player: Player, strip: Strip, square: Square) -> Bool {
   strip.has(square) and @at(square).is_cloth_of(player)
+}
+
+pub spec fn Board.cloth_in(self, player: Player, strip: Strip) -> Int {
+  map_squares().count(square => @lifts(player, strip, square))
 }
 
 // Whether this square's copy would land on anything but open meadow.
@@ -124,6 +131,14 @@ pub fn Board.unfold(edit self, player: Player, strip: Strip) {
     if (old self).at(square) != :meadow { @at(square) == (old self).at(square) }
   }
 
+  // The player gains as much cloth as the strip has, and the other's is the same as it was.
+  claim if succeeds {
+    every owner: Player {
+      gain = if owner == player { (old self).cloth_in(player, strip) } else { 0 }
+      @cloth_on_map(owner) == (old self).cloth_on_map(owner) + gain
+    }
+  }
+
   claim if succeeds { @most_moves_left() < (old self).most_moves_left() }
 
   if @refusal(player, strip) is some(reason) { fail reason }
@@ -142,6 +157,8 @@ pub fn Board.unfold(edit self, player: Player, strip: Strip) {
   }
 
   proof fewer_uses_left((old self).squares, @squares, covered.y * map_width + covered.x)
+  proof unfolding_adds_its_cloth(old self, self, player, strip, :you)
+  proof unfolding_adds_its_cloth(old self, self, player, strip, :rival)
 }
 
 // A molehill comes up through the hole. If the square could be covered again, the game could go on
@@ -155,10 +172,19 @@ pub fn Board.snip(edit self, player: Player, hole: Square) {
     }
   }
 
+  claim if succeeds {
+    every owner: Player {
+      @cloth_on_map(owner) == (old self).cloth_on_map(owner) - Int(owner == player)
+    }
+  }
+
   claim if succeeds { @most_moves_left() < (old self).most_moves_left() }
 
   if not @at(hole).is_cloth_of(player) { fail Refusal.not_own_cloth }
   @squares[hole.y * map_width + hole.x] = :molehill
+  prove every owner: Player {
+    @score(owner) == (old self).score(owner) - Int(owner == player)
+  }
 }
 
 // Whether this is the player's cloth, with open meadow next to it in this direction.

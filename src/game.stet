@@ -71,6 +71,18 @@ pub fn Game.play(edit self, move: Move) {
     }
   }
 
+  // An unfolding scores the cloth in its strip, a snip costs 1, and the other's score stands.
+  claim if succeeds and old @turn is some(mover) {
+    @board.score(mover) - (old @board).score(mover) == match move {
+      :unfold(strip) => (old @board).cloth_in(mover, strip)
+      :snip(_) => -1
+    }
+  }
+
+  claim if old @turn is some(mover) {
+    @board.score(opponent(mover)) == (old @board).score(opponent(mover))
+  }
+
   // A refused move costs nothing, not even the turn.
   claim if fails { self == old self }
 
@@ -94,6 +106,13 @@ pub fn Game.outcome(self) -> Outcome? {
   claim (result is none) == (@turn is not none)
   claim if result is :won_by(winner) { @board.score(winner) > @board.score(opponent(winner)) }
   claim if result is :drawn { @board.score(:you) == @board.score(:rival) }
+
+  // Whoever has more cloth on the map never loses or draws.
+  claim if result is some(outcome) {
+    (yours, theirs) = (@board.cloth_on_map(:you), @board.cloth_on_map(:rival))
+    (outcome == :won_by(:you)) == (yours > theirs)
+      and (outcome == :won_by(:rival)) == (yours < theirs)
+  }
 
   if @turn is not none { return none }
   lead = @board.score(:you) - @board.score(:rival)
