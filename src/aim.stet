@@ -7,10 +7,44 @@ import ./plans { cloth_behind, greatest_depth, stretches }
 // wouldn't.
 pub data Preview { clear: List<Square> = [], snags: List<Square> = [] }
 
+// Whether `shown` has all the cloth in the strip's first few rows, rightly sorted, and nothing
+// else.
+pub spec fn shows_rows(
+  shown: Preview,
+  board: Board,
+  player: Player,
+  strip: Strip,
+  rows: Int,
+) -> Bool {
+  every square: Square {
+    is_listed = board.lifts(player, strip, square) and strip.edge.distance_behind(square) < rows
+    shown.snags.has(square) == (is_listed and board.snags(player, strip, square))
+      and shown.clear.has(square) == (is_listed and not board.snags(player, strip, square))
+  }
+}
+
 pub fn preview(board: Board, player: Player, strip: Strip) -> Preview {
+  claim shows_rows(result, board, player, strip, strip.depth)
+
   var found = Preview {}
   for distance in 0..strip.depth {
-    for square in cloth_behind(board, player, strip.edge, distance) {
+    invariant shows_rows(found, board, player, strip, distance)
+
+    spec before = found
+    row = cloth_behind(board, player, strip.edge, distance)
+    for index, square in row {
+      invariant every other: Square {
+        found.snags.has(other)
+          == (before.snags.has(other)
+            or (row[..index].has(other) and board.snags(player, strip, other)))
+      }
+
+      invariant every other: Square {
+        found.clear.has(other)
+          == (before.clear.has(other)
+            or (row[..index].has(other) and not board.snags(player, strip, other)))
+      }
+
       if board.snags(player, strip, square) {
         found.snags.push(square)
       } else {
@@ -20,6 +54,20 @@ pub fn preview(board: Board, player: Player, strip: Strip) -> Preview {
   }
 
   found
+}
+
+// What you see is what you get. Nothing calls this: it's here for its claim.
+pub fn does_what_it_previews(board: Board, player: Player, strip: Strip, square: Square) -> Bool {
+  require board.has_edge(player, strip.edge), square.is_on_map()
+  claim result
+
+  Preview { clear, snags } = preview(board, player, strip)
+  prove if snags.size > 0 { snags.has(snags[0]) }
+  var after = copy board
+  after.unfold(player, strip) catch _ { return not snags.is_empty() }
+  source = strip.edge.reflect(square)
+  prove not board.snags(player, strip, source)
+  snags.is_empty() and after.at(square) == board.at(if clear.has(source) { source } else { square })
 }
 
 // The strips behind one of the player's edges, thinnest first. Each has more cloth than the last.

@@ -98,7 +98,17 @@ pub fn Board.refusal(self, player: Player, strip: Strip) -> Refusal? {
 
   if not @has_edge(player, strip.edge) { return :not_an_edge }
   for y in 0..map_height {
+    // The prover can find these invariants, but only by a long search that small edits upset.
+    invariant every square: Square {
+      if square.y < y { not @snags(player, strip, square) }
+    }
+
     for x in 0..map_width {
+      // The same goes for this row so far.
+      invariant every square: Square {
+        if square.y == y and square.x < x { not @snags(player, strip, square) }
+      }
+
       if @snags(player, strip, Square { x, y }) { return :blocked }
     }
   }

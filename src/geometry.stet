@@ -42,6 +42,16 @@ pub fn Edge.ahead(self, lane: Int, distance: Int) -> Square {
 // The square in this lane that's `distance` squares behind the edge. 0 touches the edge.
 pub fn Edge.behind(self, lane: Int, distance: Int) -> Square { @ahead(lane, -1 - distance) }
 
+// These two undo `behind`, as `places_each_square_once` shows.
+pub spec fn Edge.lane_of(self, square: Square) -> Int {
+  if @facing.dx == 0 { square.x } else { square.y }
+}
+
+pub spec fn Edge.distance_behind(self, square: Square) -> Int {
+  hem = @behind(0, 0)
+  (hem.x - square.x) * @facing.dx + (hem.y - square.y) * @facing.dy
+}
+
 // The square's mirror image in the edge's line.
 pub fn Edge.reflect(self, square: Square) -> Square {
   match @facing {
@@ -54,6 +64,10 @@ pub fn Edge.reflect(self, square: Square) -> Square {
 pub data Strip { edge: Edge, depth: Depth }
 
 pub fn Strip.has(self, square: Square) -> Bool {
+  claim result
+    == (@edge.first <= @edge.lane_of(square) <= @edge.last
+      and 0 <= @edge.distance_behind(square) < @depth)
+
   Edge { facing, line, first, last } = @edge
   match facing {
     :north => first <= square.x <= last and line <= square.y < line + @depth
@@ -67,6 +81,23 @@ pub fn Strip.has(self, square: Square) -> Bool {
 pub proof fn reflects_across_the_edge(edge: Edge, lane: Lane, distance: Line) {
   claim edge.reflect(edge.behind(lane, distance)) == edge.ahead(lane, distance)
   claim edge.reflect(edge.ahead(lane, distance)) == edge.behind(lane, distance)
+}
+
+pub proof fn places_each_square_once(edge: Edge, square: Square, lane: Lane, distance: Line) {
+  claim (edge.behind(lane, distance) == square)
+    == (edge.lane_of(square) == lane and edge.distance_behind(square) == distance)
+}
+
+// A lane runs straight through the edge in the way that it faces, with no gap or overlap at the
+// fold.
+pub proof fn lanes_are_unbroken(edge: Edge, lane: Lane, distance: Line) {
+  claim edge.behind(lane, distance + 1).step(edge.facing) == edge.behind(lane, distance)
+  claim edge.behind(lane, 0).step(edge.facing) == edge.ahead(lane, 0)
+  claim edge.ahead(lane, distance).step(edge.facing) == edge.ahead(lane, distance + 1)
+}
+
+pub proof fn a_strip_never_lands_on_itself(strip: Strip, square: Square) {
+  claim if strip.has(square) { not strip.has(strip.edge.reflect(square)) }
 }
 
 test "an edge has squares on each side" {

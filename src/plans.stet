@@ -45,10 +45,26 @@ pub fn stretches(board: Board, player: Player, is_in_run: fn(Edge, Int) -> Bool)
   found
 }
 
+pub spec fn is_in_row(edge: Edge, distance: Int, square: Square) -> Bool {
+  edge.first <= edge.lane_of(square) <= edge.last and edge.distance_behind(square) == distance
+}
+
 // The player's cloth that's `distance` squares behind the edge.
 pub fn cloth_behind(board: Board, player: Player, edge: Edge, distance: Int) -> List<Square> {
+  claim every square: Square {
+    result.has(square)
+      == (is_in_row(edge, distance, square) and board.at(square).is_cloth_of(player))
+  }
+
   var squares = List<Square>()
-  for lane in edge.first..=edge.last {
+  for lane in edge.first..edge.last + 1 {
+    invariant every square: Square {
+      squares.has(square)
+        == (is_in_row(edge, distance, square)
+          and edge.lane_of(square) < lane
+          and board.at(square).is_cloth_of(player))
+    }
+
     square = edge.behind(lane, distance)
     if board.at(square).is_cloth_of(player) { squares.push(square) }
   }
