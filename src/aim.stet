@@ -91,7 +91,7 @@ fn faces_meadow(board: Board, player: Player, edge: Edge) -> Bool {
 // come last, and are listed so that the player can see what to snip.
 pub fn choices(board: Board, player: Player) -> List<Strip> {
   var found = List<(Strip, Int)>()
-  for edge in stretches(board, player, (line, lane) => board.has_hem(player, line, lane)) {
+  for edge in stretches(board, player, :any_hem) {
     if not faces_meadow(board, player, edge) { continue }
     var best = Strip { edge, depth: 1 }, size = 0
     for strip in strips_behind(board, player, edge) {

@@ -1,7 +1,7 @@
 // Finds what a player could unfold, now or after some snips.
 import ./board { Board, Player }
 import ./game { Move }
-import ./geometry { Depth, Direction, Edge, Lane, Square, Strip, map_height, map_width }
+import ./geometry { Depth, Direction, Edge, Lane, Line, Square, Strip, map_height, map_width }
 
 // Once `snips` have been made, `strip` can be unfolded, and will cover `covered`.
 pub data Plan { snips: List<Square>, strip: Strip, covered: List<Square> }
@@ -12,33 +12,122 @@ pub fn Plan.first_move(self) -> Move {
   if @snips.first() is some(hole) { :snip(hole) } else { :unfold(@strip) }
 }
 
-// Each grid line inside the map, from end to end and facing each way.
-fn whole_lines() -> List<Edge> {
-  var lines = List<Edge>()
-  for facing in Direction.all {
-    (count, length) = if facing.dx == 0 { (map_height, map_width) } else { (map_width, map_height) }
-    for line in 1..count {
-      lines.push(Edge { facing, line, first: 0, last: length - 1 })
+// Whether the edge is on the map, with some of the map on each side of it.
+pub spec fn is_inland(edge: Edge) -> Bool {
+  if edge.facing is :north | :south {
+    0 < edge.line < map_height and edge.last < map_width
+  } else {
+    0 < edge.line < map_width and edge.last < map_height
+  }
+}
+
+// What a player's blanket does in one lane, as it comes up to a grid line.
+pub type Crossing = no_cloth | carries_on | blocked_hem | open_hem
+
+pub fn crossing(
+  board: Board,
+  player: Player,
+  facing: Direction,
+  line: Line,
+  lane: Int,
+) -> Crossing {
+  edge = Edge { facing, line, first: 0, last: 0 }
+  if not board.at(edge.behind(lane, 0)).is_cloth_of(player) { return :no_cloth }
+  ahead = board.at(edge.ahead(lane, 0))
+  if ahead is :meadow {
+    :open_hem
+  } else if ahead.is_cloth_of(player) {
+    :carries_on
+  } else {
+    :blocked_hem
+  }
+}
+
+// A run is an unbroken length of hem, or of hem that faces meadow.
+pub type RunKind = any_hem | open_hem
+
+pub table is_in_run(kind: RunKind, lane: Crossing) -> Bool {
+  _        | :open_hem    => true
+  :any_hem | :blocked_hem => true
+  _        | _            => false
+}
+
+// A stretch goes from the start of one run to the end of the same or a later one, and doesn't cross
+// the middle of the blanket.
+pub spec fn is_stretch(board: Board, player: Player, kind: RunKind, edge: Edge) -> Bool {
+  Edge { facing, line, first, last } = edge
+  first <= last
+    and is_in_run(kind, crossing(board, player, facing, line, first))
+    and not is_in_run(kind, crossing(board, player, facing, line, first - 1))
+    and is_in_run(kind, crossing(board, player, facing, line, last))
+    and not is_in_run(kind, crossing(board, player, facing, line, last + 1))
+    and every lane in first..last { crossing(board, player, facing, line, lane) != :carries_on }
+}
+
+fn stretches_on(board: Board, player: Player, kind: RunKind, whole_line: Edge) -> List<Edge> {
+  claim every edge: Edge {
+    result.has(edge)
+      == (edge.facing == whole_line.facing
+        and edge.line == whole_line.line
+        and edge.last <= whole_line.last
+        and is_stretch(board, player, kind, edge))
+  }
+
+  Edge { facing, line, .. } = whole_line
+  var found = List<Edge>(), starts = List<Lane>()
+  for lane in 0..whole_line.last + 1 {
+    invariant every first: Lane {
+      starts.has(first)
+        == (first < lane
+          and is_in_run(kind, crossing(board, player, facing, line, first))
+          and not is_in_run(kind, crossing(board, player, facing, line, first - 1))
+          and every passed in first..lane {
+            crossing(board, player, facing, line, passed) != :carries_on
+          })
+    }
+
+    invariant every edge: Edge {
+      is_passed = edge.facing == facing and edge.line == line and edge.last < lane
+      found.has(edge) == (is_passed and is_stretch(board, player, kind, edge))
+    }
+
+    here = crossing(board, player, facing, line, lane)
+    if here is :carries_on { starts.clear() }
+    if not is_in_run(kind, here) { continue }
+    if not is_in_run(kind, crossing(board, player, facing, line, lane - 1)) { starts.push(lane) }
+    if not is_in_run(kind, crossing(board, player, facing, line, lane + 1)) {
+      found.append(starts.map(first => Edge { facing, line, first, last: lane }))
     }
   }
 
-  lines
+  found
 }
 
-// Finds the runs of lanes that pass the test, on every line, and returns each stretch from the
-// start of one run to the end of the same or a later one. None crosses the middle of the blanket.
-pub fn stretches(board: Board, player: Player, is_in_run: fn(Edge, Int) -> Bool) -> List<Edge> {
+pub fn stretches(board: Board, player: Player, kind: RunKind) -> List<Edge> {
+  claim every edge: Edge {
+    result.has(edge) == (is_inland(edge) and is_stretch(board, player, kind, edge))
+  }
+
   var found = List<Edge>()
-  for line in whole_lines() {
-    var starts = List<Lane>()
-    for lane in 0..=line.last {
-      if not board.at(line.behind(lane, 0)).is_cloth_of(player) { continue }
-      if not board.has_hem(player, line, lane) { starts.clear() }
-      if not is_in_run(line, lane) { continue }
-      if not is_in_run(line, lane - 1) { starts.push(lane) }
-      if not is_in_run(line, lane + 1) {
-        for first in starts { found.push(Edge { ..line, first, last: lane }) }
+  for index, facing in Direction.all {
+    invariant every edge: Edge {
+      found.has(edge)
+        == (Int(edge.facing) < index and is_inland(edge) and is_stretch(board, player, kind, edge))
+    }
+
+    (count, length) = if facing.dx == 0 { (map_height, map_width) } else { (map_width, map_height) }
+    for line in 1..count {
+      invariant every edge: Edge {
+        is_passed = Int(edge.facing) < index or (edge.facing == facing and edge.line < line)
+        found.has(edge) == (is_passed and is_inland(edge) and is_stretch(board, player, kind, edge))
       }
+
+      found.append(stretches_on(board, player, kind, Edge {
+        facing,
+        line,
+        first: 0,
+        last: length - 1,
+      }))
     }
   }
 
@@ -87,11 +176,7 @@ pub type SnipLimit = Int where it >= 2
 // Every plan of up to `max_snips` snips. Those with none are the unfoldings that are open now.
 pub fn all(board: Board, player: Player, max_snips: SnipLimit) -> List<Plan> {
   var found = List<Plan>()
-  open_stretches = stretches(board, player, (line, lane) => {
-    board.borders_meadow(player, line.behind(lane, 0), line.facing)
-  })
-
-  for edge in open_stretches {
+  for edge in stretches(board, player, :open_hem) {
     var snips = List<Square>(), covered = List<Square>()
 
     // Where the hem runs on past the stretch, a snip makes a corner.
