@@ -1,7 +1,7 @@
 // The strips that a player can point at, and what each would do.
 import ./board { Board, Player }
 import ./geometry { Depth, Edge, Square, Strip }
-import ./plans { cloth_behind, greatest_depth, stretches }
+import ./plans { cloth_behind, crossing, ends_in_cloth, greatest_depth, has_open_lane, stretches }
 
 // The strip's squares of cloth. Those that are `clear` would land on open meadow, and `snags`
 // wouldn't.
@@ -70,11 +70,32 @@ pub fn does_what_it_previews(board: Board, player: Player, strip: Strip, square:
   snags.is_empty() and after.at(square) == board.at(if clear.has(source) { source } else { square })
 }
 
+spec fn is_thinnest_first(strips: [Strip]) -> Bool {
+  every later in 0..strips.size {
+    every earlier in 0..later { strips[earlier].depth < strips[later].depth }
+  }
+}
+
 // The strips behind one of the player's edges, thinnest first. Each has more cloth than the last.
 pub fn strips_behind(board: Board, player: Player, edge: Edge) -> List<Strip> {
+  claim every strip: Strip {
+    result.has(strip) == (strip.edge == edge and ends_in_cloth(board, player, strip))
+  }
+
+  claim is_thinnest_first(result)
+
   var strips = List<Strip>()
   for distance in 0..greatest_depth(edge) {
-    if not cloth_behind(board, player, edge, distance).is_empty() {
+    invariant is_thinnest_first(strips)
+    invariant every strip in strips { strip.depth <= distance }
+    invariant every strip: Strip {
+      strips.has(strip)
+        == (strip.edge == edge and strip.depth <= distance and ends_in_cloth(board, player, strip))
+    }
+
+    row = cloth_behind(board, player, edge, distance)
+    if not row.is_empty() {
+      prove row.has(row[0])
       strips.push(Strip { edge, depth: Depth(distance + 1) })
     }
   }
@@ -83,18 +104,106 @@ pub fn strips_behind(board: Board, player: Player, edge: Edge) -> List<Strip> {
 }
 
 fn faces_meadow(board: Board, player: Player, edge: Edge) -> Bool {
-  not preview(board, player, Strip { edge, depth: 1 }).clear.is_empty()
+  claim result == has_open_lane(board, player, edge)
+
+  for lane in edge.first..=edge.last {
+    if crossing(board, player, edge.facing, edge.line, lane) is :open_hem { return true }
+  }
+
+  false
+}
+
+pub spec fn is_offered(board: Board, player: Player, edge: Edge) -> Bool {
+  plans.is_inland(edge)
+    and plans.is_stretch(board, player, :any_hem, edge)
+    and has_open_lane(board, player, edge)
+}
+
+// Whether the strip's edge is among the `choices`, and the strip is one of the `strips_behind` it.
+pub spec fn can_aim_at(board: Board, player: Player, strip: Strip) -> Bool {
+  is_offered(board, player, strip.edge) and ends_in_cloth(board, player, strip)
+}
+
+pub proof fn only_edges_are_offered(board: Board, player: Player, edge: Edge) {
+  require is_offered(board, player, edge)
+  claim board.has_edge(player, edge)
+  claim can_aim_at(board, player, Strip { edge, depth: 1 })
+
+  prove plans.is_in_row(edge, 0, edge.behind(edge.first, 0))
+}
+
+pub proof fn a_legal_edge_is_offered(board: Board, player: Player, strip: Strip) {
+  require board.refusal(player, strip) is none
+  claim is_offered(board, player, strip.edge)
+
+  Edge { facing, line, first, last } = strip.edge
+  prove every lane in first..=last {
+    crossing(board, player, facing, line, lane) is :no_cloth | :open_hem
+  } by {
+    prove not board.snags(player, strip, strip.edge.behind(lane, 0))
+  }
+
+  prove crossing(board, player, facing, line, first) == :open_hem
+  prove crossing(board, player, facing, line, last) == :open_hem
+}
+
+spec fn has_same_cloth(board: Board, player: Player, a: Strip, b: Strip) -> Bool {
+  a.edge == b.edge and every square: Square {
+    board.lifts(player, a, square) == board.lifts(player, b, square)
+  }
+}
+
+// Whatever the board would let a player unfold, they can aim at a strip that does the same.
+pub proof fn every_unfolding_is_offered(board: Board, player: Player, strip: Strip) {
+  require board.refusal(player, strip) is none
+  decreases strip.depth
+  claim any offered: Strip {
+    can_aim_at(board, player, offered) and has_same_cloth(board, player, offered, strip)
+  }
+
+  a_legal_edge_is_offered(board, player, strip)
+  only_edges_are_offered(board, player, strip.edge)
+  if not ends_in_cloth(board, player, strip) {
+    thinner = Strip { ..strip, depth: strip.depth - 1 }
+    prove has_same_cloth(board, player, thinner, strip)
+    prove every square: Square {
+      board.snags(player, thinner, square) == board.snags(player, strip, square)
+    }
+
+    every_unfolding_is_offered(board, player, thinner)
+  }
 }
 
 // A strip for each of the player's edges that has some meadow in front of it, with the largest
 // unfolding first. It's the deepest that fits, or the thinnest if none does. Edges that are refused
 // come last, and are listed so that the player can see what to snip.
 pub fn choices(board: Board, player: Player) -> List<Strip> {
+  claim every choice in result { can_aim_at(board, player, choice) }
+  claim every edge: Edge {
+    if is_offered(board, player, edge) {
+      any choice in result { choice.edge == edge }
+    }
+  }
+
+  claim if board.has_room(player) { not result.is_empty() }
+
+  proof plans.room_means_a_run(board, player, :any_hem)
+  edges = stretches(board, player, :any_hem)
   var found = List<(Strip, Int)>()
-  for edge in stretches(board, player, :any_hem) {
+  for index, edge in edges {
+    invariant every entry in found { can_aim_at(board, player, entry.0) }
+    invariant every passed in edges[..index] {
+      if has_open_lane(board, player, passed) {
+        any entry in found { entry.0.edge == passed }
+      }
+    }
+
     if not faces_meadow(board, player, edge) { continue }
+    proof only_edges_are_offered(board, player, edge)
     var best = Strip { edge, depth: 1 }, size = 0
     for strip in strips_behind(board, player, edge) {
+      invariant best.edge == edge and ends_in_cloth(board, player, best)
+
       Preview { clear, snags } = preview(board, player, strip)
       if not snags.is_empty() { break }
       (best, size) = (strip, clear.size)
@@ -110,6 +219,9 @@ pub fn choices(board: Board, player: Player) -> List<Strip> {
 // snipped off, or not made yet. Its edge is the narrowest that takes in what's left of `wanted`'s
 // hem. Returns none if that has no meadow in front of it.
 pub fn nearest(board: Board, player: Player, wanted: Strip) -> Strip? {
+  claim if result is some(strip) { can_aim_at(board, player, strip) }
+  claim if can_aim_at(board, player, wanted) { result == wanted }
+
   if not faces_meadow(board, player, wanted.edge) { return none }
   hem = cloth_behind(board, player, wanted.edge, 0)
   wide_enough = choices(board, player).filter(choice => {
@@ -117,6 +229,19 @@ pub fn nearest(board: Board, player: Player, wanted: Strip) -> Strip? {
       and hem.all(square => Strip { ..choice, depth: 1 }.has(square))
   })
 
+  spec is_on_offer = can_aim_at(board, player, wanted)
+  prove if is_on_offer {
+    hem.has(wanted.edge.behind(wanted.edge.first, 0))
+      and hem.has(wanted.edge.behind(wanted.edge.last, 0))
+  }
+
+  prove every square in hem { Strip { ..wanted, depth: 1 }.has(square) }
+  prove if is_on_offer {
+    any choice in wide_enough { choice.edge == wanted.edge }
+  }
+
   closest = try wide_enough.min_by(choice => choice.edge.last - choice.edge.first)
+  prove if is_on_offer { closest.edge == wanted.edge }
+  prove if is_on_offer { strips_behind(board, player, closest.edge).has(wanted) }
   strips_behind(board, player, closest.edge).last_where(strip => strip.depth <= wanted.depth)
 }

@@ -3,6 +3,8 @@ import ./board { Board, Player }
 import ./game { Move }
 import ./geometry { Depth, Direction, Edge, Lane, Line, Square, Strip, map_height, map_width }
 
+part proofs/plans
+
 // Once `snips` have been made, `strip` can be unfolded, and will cover `covered`.
 pub data Plan { snips: List<Square>, strip: Strip, covered: List<Square> }
 
@@ -62,6 +64,12 @@ pub spec fn is_stretch(board: Board, player: Player, kind: RunKind, edge: Edge) 
     and is_in_run(kind, crossing(board, player, facing, line, last))
     and not is_in_run(kind, crossing(board, player, facing, line, last + 1))
     and every lane in first..last { crossing(board, player, facing, line, lane) != :carries_on }
+}
+
+pub spec fn has_open_lane(board: Board, player: Player, edge: Edge) -> Bool {
+  any lane in edge.first..=edge.last {
+    crossing(board, player, edge.facing, edge.line, lane) == :open_hem
+  }
 }
 
 fn stretches_on(board: Board, player: Player, kind: RunKind, whole_line: Edge) -> List<Edge> {
@@ -136,6 +144,13 @@ pub fn stretches(board: Board, player: Player, kind: RunKind) -> List<Edge> {
 
 pub spec fn is_in_row(edge: Edge, distance: Int, square: Square) -> Bool {
   edge.first <= edge.lane_of(square) <= edge.last and edge.distance_behind(square) == distance
+}
+
+// Whether the strip's farthest row has any of the player's cloth.
+pub spec fn ends_in_cloth(board: Board, player: Player, strip: Strip) -> Bool {
+  any square: Square {
+    is_in_row(strip.edge, strip.depth - 1, square) and board.at(square).is_cloth_of(player)
+  }
 }
 
 // The player's cloth that's `distance` squares behind the edge.
