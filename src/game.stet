@@ -34,17 +34,19 @@ pub fn Game.new(take board: Board, first: Player = :you) -> Game {
   Game { board, turn }
 }
 
+pub spec fn is_legal(board: Board, player: Player, move: Move) -> Bool {
+  match move {
+    :unfold(strip) => board.refusal(player, strip) is none
+    :snip(hole) => board.at(hole).is_cloth_of(player)
+  }
+}
+
 // Makes a move for the player whose turn it is.
 pub fn Game.play(edit self, move: Move) {
   require @turn is not none
 
   // A move is refused only by the board's rules, as they apply to the player on turn.
-  claim if old @turn is some(mover) {
-    succeeds == match move {
-      :unfold(strip) => (old @board).refusal(mover, strip) is none
-      :snip(hole) => (old @board).at(hole).is_cloth_of(mover)
-    }
-  }
+  claim if old @turn is some(mover) { succeeds == is_legal(old @board, mover, move) }
 
   // The move that's made is the one that was asked for.
   claim if succeeds and old @turn is some(mover) and move is :unfold(strip) {

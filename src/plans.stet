@@ -160,8 +160,11 @@ pub fn cloth_behind(board: Board, player: Player, edge: Edge, distance: Int) -> 
       == (is_in_row(edge, distance, square) and board.at(square).is_cloth_of(player))
   }
 
+  claim result.all_distinct(square => square)
+
   var squares = List<Square>()
   for lane in edge.first..edge.last + 1 {
+    invariant squares.all_distinct(square => square)
     invariant every square: Square {
       squares.has(square)
         == (is_in_row(edge, distance, square)
@@ -188,30 +191,129 @@ pub fn greatest_depth(edge: Edge) -> Int {
 // Two snips are always enough to unfold something, so a player who has room has a plan.
 pub type SnipLimit = Int where it >= 2
 
-// Every plan of up to `max_snips` snips. Those with none are the unfoldings that are open now.
-pub fn all(board: Board, player: Player, max_snips: SnipLimit) -> List<Plan> {
-  var found = List<Plan>()
-  for edge in stretches(board, player, :open_hem) {
-    var snips = List<Square>(), covered = List<Square>()
+// Whether this is hem that runs on past one end of the edge.
+spec fn is_past_an_end(board: Board, player: Player, edge: Edge, square: Square) -> Bool {
+  (square == edge.behind(edge.first - 1, 0) and board.has_hem(player, edge, edge.first - 1))
+    or (square == edge.behind(edge.last + 1, 0) and board.has_hem(player, edge, edge.last + 1))
+}
 
-    // Where the hem runs on past the stretch, a snip makes a corner.
-    for lane in [edge.first - 1, edge.last + 1] {
-      if board.has_hem(player, edge, lane) { snips.push(edge.behind(lane, 0)) }
+// Whether a strip of this many rows can't unfold until this square has been snipped.
+spec fn needs_snip(board: Board, player: Player, edge: Edge, rows: Int, square: Square) -> Bool {
+  is_past_an_end(board, player, edge, square)
+    or (board.at(square).is_cloth_of(player)
+      and edge.first <= edge.lane_of(square) <= edge.last
+      and 0 <= edge.distance_behind(square) < rows
+      and board.at(edge.reflect(square)) != :meadow)
+}
+
+// A sound plan snips just the squares that it has to, once each.
+pub spec fn Plan.is_sound(self, board: Board, player: Player) -> Bool {
+  is_inland(@strip.edge)
+    and is_stretch(board, player, :open_hem, @strip.edge)
+    and ends_in_cloth(board, player, @strip)
+    and @snips.all_distinct(square => square)
+    and every square: Square {
+      @snips.has(square) == needs_snip(board, player, @strip.edge, @strip.depth, square)
+    }
+}
+
+fn plans_behind(board: Board, player: Player, edge: Edge, max_snips: SnipLimit) -> List<Plan> {
+  proved require is_inland(edge) and is_stretch(board, player, :open_hem, edge)
+  claim every plan in result { plan.is_sound(board, player) }
+  claim if is_one_run(board, player, :open_hem, edge) { not result.is_empty() }
+
+  var found = List<Plan>(), snips = List<Square>(), covered = List<Square>()
+
+  // Where the hem runs on past the stretch, a snip makes a corner.
+  for lane in [edge.first - 1, edge.last + 1] {
+    if board.has_hem(player, edge, lane) { snips.push(edge.behind(lane, 0)) }
+  }
+
+  spec is_all_open = is_one_run(board, player, :open_hem, edge)
+  for distance in 0..greatest_depth(edge) {
+    invariant every plan in found { plan.is_sound(board, player) }
+    invariant snips.all_distinct(square => square)
+    invariant every square: Square {
+      snips.has(square) == needs_snip(board, player, edge, distance, square)
     }
 
-    for distance in 0..greatest_depth(edge) {
-      covered_before = covered.size
-      for square in cloth_behind(board, player, edge, distance) {
-        image = edge.reflect(square)
-        if board.at(image) == :meadow { covered.push(image) } else { snips.push(square) }
+    invariant if distance == 0 { snips.size <= 2 } else { not is_all_open or not found.is_empty() }
+
+    row = cloth_behind(board, player, edge, distance)
+    covered_before = covered.size
+    spec snips_before = snips
+    for index, square in row {
+      invariant snips.all_distinct(snip => snip)
+      invariant every other: Square {
+        snips.has(other)
+          == (snips_before.has(other)
+            or (row[..index].has(other) and board.at(edge.reflect(other)) != :meadow))
       }
 
-      if snips.size > max_snips { break }
-      if covered.size > covered_before {
-        found.push(Plan { snips, strip: Strip { edge, depth: Depth(distance + 1) }, covered })
+      invariant snips.size + covered.size == snips_before.size + covered_before + index
+      invariant snips.size >= snips_before.size
+      invariant if is_all_open and distance == 0 { snips.size == snips_before.size }
+
+      prove row.has(square)
+      prove if is_all_open {
+        crossing(board, player, edge.facing, edge.line, edge.lane_of(square)) == :open_hem
       }
+
+      image = edge.reflect(square)
+      if board.at(image) == :meadow { covered.push(image) } else { snips.push(square) }
+    }
+
+    prove if distance == 0 { row.has(edge.behind(edge.first, 0)) }
+    prove every square: Square {
+      snips.has(square) == needs_snip(board, player, edge, distance + 1, square)
+    }
+
+    if snips.size > max_snips { break }
+    if covered.size > covered_before {
+      prove row.has(row[0])
+      plan = Plan { snips, strip: Strip { edge, depth: Depth(distance + 1) }, covered }
+      prove plan.is_sound(board, player)
+      found.push(plan)
     }
   }
 
   found
+}
+
+// Every plan of up to `max_snips` snips. Those with none are the unfoldings that are open now.
+pub fn all(board: Board, player: Player, max_snips: SnipLimit) -> List<Plan> {
+  claim every plan in result { plan.is_sound(board, player) }
+  claim if board.has_room(player) { not result.is_empty() }
+
+  proof room_means_a_run(board, player, :open_hem)
+  edges = stretches(board, player, :open_hem)
+  var found = List<Plan>()
+  for index, edge in edges {
+    invariant every plan in found { plan.is_sound(board, player) }
+    invariant every passed in edges[..index] {
+      if is_one_run(board, player, :open_hem, passed) { not found.is_empty() }
+    }
+
+    found.append(plans_behind(board, player, edge, max_snips))
+  }
+
+  found
+}
+
+// The board once the whole plan has been carried out, if the other player doesn't move.
+pub fn Plan.board_after(self, board: Board, player: Player) -> Board {
+  proved require @is_sound(board, player)
+  claim never panics
+
+  var after = copy board
+  for index, hole in @snips {
+    invariant is_snipped_at(after, board, @snips[..index])
+
+    prove @snips.has(hole) and not @snips[..index].has(hole)
+    after.snip(player, hole) catch _ { panic("a plan only has legal moves") }
+  }
+
+  proof snips_free_the_strip(board, after, player, self)
+  after.unfold(player, @strip) catch _ { panic("a plan only has legal moves") }
+  after
 }

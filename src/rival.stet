@@ -72,18 +72,6 @@ fn is_contested(board: Board) -> Bool {
   false
 }
 
-fn board_after(board: Board, player: Player, plan: Plan) -> Board {
-  var after = copy board
-  {
-    for hole in plan.snips { after.snip(player, hole) }
-    after.unfold(player, plan.strip)
-  } catch _ {
-    panic("a plan only has legal moves")
-  }
-
-  after
-}
-
 fn squares_gained(plan: Plan) -> Int { plan.covered.size - plan.snips.size }
 
 // The player's plans, with the most squares for each turn first.
@@ -99,7 +87,7 @@ data Judged { plan: Plan, gain: F64 }
 fn judged_plans(board: Board, player: Player) -> List<Judged> {
   before = outlook(board, player)
   judged = largest_plans(board, player).first_items(shortlist_size).map(plan => {
-    after = outlook(board_after(board, player, plan), player)
+    after = outlook(plan.board_after(board, player), player)
     Judged { plan, gain: (after - before) / F64(plan.turns()) }
   })
 

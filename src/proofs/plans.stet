@@ -1,4 +1,4 @@
-// Why a player who has room always has a stretch of hem to unfold.
+// Why a player who has room always has a stretch of hem to unfold, and why a plan works.
 part of plans
 
 // The lane at one end of the run that `lane` is in.
@@ -72,5 +72,58 @@ pub proof fn room_means_a_run(board: Board, player: Player, kind: RunKind) {
     }
   } by {
     open_square_is_in_a_run(board, player, kind, square, facing)
+  }
+}
+
+spec fn is_snipped_at(after: Board, before: Board, holes: [Square]) -> Bool {
+  every square: Square {
+    after.at(square) == if holes.has(square) { :molehill } else { before.at(square) }
+  }
+}
+
+proof fn snips_only_as_needed(
+  board: Board,
+  snipped: Board,
+  player: Player,
+  plan: Plan,
+  square: Square,
+) {
+  require plan.is_sound(board, player), is_snipped_at(snipped, board, plan.snips)
+  claim snipped.at(square)
+    == if needs_snip(board, player, plan.strip.edge, plan.strip.depth, square) {
+      :molehill
+    } else {
+      board.at(square)
+    }
+}
+
+proof fn snips_free_the_strip(board: Board, snipped: Board, player: Player, plan: Plan) {
+  require plan.is_sound(board, player), is_snipped_at(snipped, board, plan.snips)
+  claim snipped.refusal(player, plan.strip) is none
+
+  edge = plan.strip.edge
+  prove every lane in [edge.first - 1, edge.first, edge.last, edge.last + 1] {
+    snipped.has_hem(player, edge, lane) == (edge.first <= lane <= edge.last)
+  } by {
+    snips_only_as_needed(board, snipped, player, plan, edge.behind(lane, 0))
+    snips_only_as_needed(board, snipped, player, plan, edge.ahead(lane, 0))
+  }
+
+  prove every square: Square {
+    if square.is_on_map() { not snipped.snags(player, plan.strip, square) }
+  } by {
+    snips_only_as_needed(board, snipped, player, plan, square)
+    snips_only_as_needed(board, snipped, player, plan, edge.reflect(square))
+  }
+}
+
+pub proof fn a_plan_starts_legally(board: Board, player: Player, plan: Plan) {
+  require plan.is_sound(board, player)
+  claim game.is_legal(board, player, plan.first_move())
+
+  if plan.snips.is_empty() {
+    snips_free_the_strip(board, board, player, plan)
+  } else {
+    prove plan.snips.has(plan.snips[0])
   }
 }
