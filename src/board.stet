@@ -226,6 +226,13 @@ pub fn Board.has_room(self, player: Player) -> Bool {
   false
 }
 
+pub proof fn meadow_means_room(board: Board, player: Player, square: Square, direction: Direction) {
+  require board.borders_meadow(player, square, direction)
+  claim board.has_room(player)
+
+  prove board.is_on_frontier(player, square)
+}
+
 // Whether `after` is `before` with any number of holes snipped in either blanket.
 spec fn is_snipped_from(after: Board, before: Board) -> Bool {
   every square: Square {

@@ -1,5 +1,5 @@
 // Finds what a player could unfold, now or after some snips.
-import ./board { Board, Player }
+import ./board { Board, Player, meadow_means_room }
 import ./game { Move }
 import ./geometry { Depth, Direction, Edge, Lane, Line, Square, Strip, map_height, map_width }
 
@@ -283,17 +283,19 @@ fn plans_behind(board: Board, player: Player, edge: Edge, max_snips: SnipLimit) 
 // Every plan of up to `max_snips` snips. Those with none are the unfoldings that are open now.
 pub fn all(board: Board, player: Player, max_snips: SnipLimit) -> List<Plan> {
   claim every plan in result { plan.is_sound(board, player) }
-  claim if board.has_room(player) { not result.is_empty() }
+  claim result.is_empty() == not board.has_room(player)
 
   proof room_means_a_run(board, player, :open_hem)
   edges = stretches(board, player, :open_hem)
   var found = List<Plan>()
   for index, edge in edges {
     invariant every plan in found { plan.is_sound(board, player) }
+    invariant found.is_empty() or board.has_room(player)
     invariant every passed in edges[..index] {
       if is_one_run(board, player, :open_hem, passed) { not found.is_empty() }
     }
 
+    proof an_open_stretch_means_room(board, player, edge)
     found.append(plans_behind(board, player, edge, max_snips))
   }
 

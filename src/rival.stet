@@ -21,18 +21,45 @@ const moves_foreseen = 11
 // What a square that's nearer to one blanket is worth, where a covered square is worth 1.
 const nearness_weight = 0.6
 
+spec fn are_short(distances: [Int?]) -> Bool {
+  every distance in distances { 0 <= (distance else 0) <= map_width * map_height }
+}
+
+spec fn squares_reached(distances: [Int?]) -> Int {
+  distances.count(distance => distance is not none)
+}
+
+// No walk has more steps than there are squares that have been reached.
+spec fn is_within_reach(walks: [(Square, Int)], distances: [Int?]) -> Bool {
+  every walk in walks {
+    walk.0.is_on_map() and 0 <= walk.1 <= squares_reached(distances)
+  }
+}
+
 // The number of steps across open meadow from the player's cloth to each square, row by row.
 fn walking_distances(board: Board, player: Player) -> List<Int?> {
+  claim never panics
+  claim result.size == map_width * map_height and are_short(result)
+
   var distances: List<Int?> = List.filled(map_width * map_height, none)
   var queue = Deque<(Square, Int)>()
   for y in 0..map_height {
+    invariant every entry in queue.items() { entry.0.is_on_map() and entry.1 == 0 }
+
     for x in 0..map_width {
+      invariant every entry in queue.items() { entry.0.is_on_map() and entry.1 == 0 }
+
       if board.at(Square { x, y }).is_cloth_of(player) { queue.push_back((Square { x, y }, 0)) }
     }
   }
 
   while queue.pop_front() is some((square, steps)) {
+    invariant is_within_reach(queue.items(), distances) and are_short(distances)
+
     for direction in Direction.all {
+      invariant is_within_reach(queue.items(), distances) and are_short(distances)
+      invariant steps <= squares_reached(distances)
+
       next = square.step(direction)
       if board.at(next) is not :meadow { continue }
       edit distance = distances[next.y * map_width + next.x]
@@ -76,6 +103,9 @@ fn squares_gained(plan: Plan) -> Int { plan.covered.size - plan.snips.size }
 
 // The player's plans, with the most squares for each turn first.
 fn largest_plans(board: Board, player: Player) -> List<Plan> {
+  claim every plan in result { plan.is_sound(board, player) }
+  claim result.is_empty() == not board.has_room(player)
+
   plans.all(board, player, max_snips)
     .sorted_by(plan => -F64(squares_gained(plan)) / F64(plan.turns()))
 }
@@ -85,6 +115,9 @@ data Judged { plan: Plan, gain: F64 }
 
 // The best comes first.
 fn judged_plans(board: Board, player: Player) -> List<Judged> {
+  claim every each in result { each.plan.is_sound(board, player) }
+  claim result.is_empty() == not board.has_room(player)
+
   before = outlook(board, player)
   judged = largest_plans(board, player).first_items(shortlist_size).map(plan => {
     after = outlook(plan.board_after(board, player), player)
@@ -94,37 +127,47 @@ fn judged_plans(board: Board, player: Player) -> List<Judged> {
   judged.sorted_by(each => -each.gain)
 }
 
+fn keen_plan(board: Board, player: Player) -> Plan? {
+  if is_contested(board) { return judged_plans(board, player).first()?.plan }
+
+  // Once the race is over, time is free and only cloth counts, so snips are a last resort.
+  plans.all(board, player, max_snips).min_by(plan => (plan.snips.size, -plan.covered.size))
+}
+
 fn begin(edit game: Game, plan: Plan) {
+  proved require game.turn is some(mover) and plan.is_sound(game.board, mover)
+
+  proof plans.a_plan_starts_legally(game.board, game.turn else :you, plan)
   game.play(plan.first_move()) catch _ { panic("a plan only has legal moves") }
 }
 
 // The player's outlook if they begin this plan, and both sides then play keenly for a while.
 fn foreseen_outlook(board: Board, player: Player, plan: Plan) -> F64 {
+  proved require board.has_room(player) and plan.is_sound(board, player)
+
   var game = Game.new(board, first: player)
   begin(edit game, plan)
   for _ in 0..moves_foreseen {
     mover = game.turn else break
-    next = choose_plan(game.board, mover, :keen) else panic("a player with room has a plan")
+    next = keen_plan(game.board, mover) else panic("a player with room has a plan")
     begin(edit game, next)
   }
 
   outlook(game.board, player)
 }
 
-// Returns none only if the player has no room left.
 pub fn choose_plan(board: Board, player: Player, skill: Skill) -> Plan? {
-  // Once the race is over, time is free and only cloth counts, so snips are a last resort.
-  if not is_contested(board) {
-    return plans.all(board, player, max_snips).min_by(plan => (plan.snips.size, -plan.covered.size))
-  }
+  claim (result is not none) == board.has_room(player)
+  claim if result is some(plan) { plan.is_sound(board, player) }
+  claim never panics
 
   match skill {
-    :sleepy => largest_plans(board, player).first()
-    :keen => judged_plans(board, player).first()?.plan
-    :cunning => {
+    :sleepy if is_contested(board) => largest_plans(board, player).first()
+    :cunning if is_contested(board) => {
       judged = judged_plans(board, player)
       judged.first_items(finalist_count)
         .max_by(each => foreseen_outlook(board, player, each.plan))?.plan
     }
+    :sleepy | :keen | :cunning => keen_plan(board, player)
   }
 }

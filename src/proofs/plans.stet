@@ -75,6 +75,13 @@ pub proof fn room_means_a_run(board: Board, player: Player, kind: RunKind) {
   }
 }
 
+proof fn an_open_stretch_means_room(board: Board, player: Player, edge: Edge) {
+  require is_stretch(board, player, :open_hem, edge)
+  claim board.has_room(player)
+
+  meadow_means_room(board, player, edge.behind(edge.first, 0), edge.facing)
+}
+
 spec fn is_snipped_at(after: Board, before: Board, holes: [Square]) -> Bool {
   every square: Square {
     after.at(square) == if holes.has(square) { :molehill } else { before.at(square) }
