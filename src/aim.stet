@@ -147,6 +147,14 @@ pub proof fn a_legal_edge_is_offered(board: Board, player: Player, strip: Strip)
   prove crossing(board, player, facing, line, last) == :open_hem
 }
 
+pub proof fn a_ready_plan_is_offered(board: Board, player: Player, plan: plans.Plan) {
+  require plan.is_sound(board, player)
+  claim if plan.snips.is_empty() { can_aim_at(board, player, plan.strip) }
+
+  plans.a_plan_starts_legally(board, player, plan)
+  if plan.snips.is_empty() { a_legal_edge_is_offered(board, player, plan.strip) }
+}
+
 spec fn has_same_cloth(board: Board, player: Player, a: Strip, b: Strip) -> Bool {
   a.edge == b.edge and every square: Square {
     board.lifts(player, a, square) == board.lifts(player, b, square)

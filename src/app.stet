@@ -1,9 +1,9 @@
 // The state of the interface, and what the user can do to it. This module knows nothing about the
 // screen or the keys.
 import ./aim
-import ./board { Player }
+import ./board { Board, Player }
 import ./county { County }
-import ./game { Game, Move }
+import ./game { Game, Move, is_legal }
 import ./geometry { Depth, Direction, Square, Strip }
 import ./plans { Plan }
 import ./rival { Skill }
@@ -34,7 +34,7 @@ pub type App {
   pub readonly county: County,
   pub readonly skill: Skill,
   pub readonly game: Game,
-  pub readonly phase: Phase = :over,
+  pub readonly phase: Phase,
   pub readonly last_deeds: Map<Player, Deed> = Map(),
   // Whether the computer is playing the user's side too.
   pub readonly is_on_autopilot: Bool = false,
@@ -43,38 +43,66 @@ pub type App {
   intended: Strip? = none,
   past: List<Snapshot> = [],
 }
+  claim suits(@phase, @game)
+
+// The user only ever aims at a strip that's on offer, and the computer only shows a legal move.
+spec fn suits(phase: Phase, position: Game) -> Bool {
+  match phase {
+    :aiming(strip) => position.turn == :you and aim.can_aim_at(position.board, :you, strip)
+    :snipping(_, hole) => position.turn == :you and hole.is_on_map()
+    :watching(player, move, beats) =>
+      position.turn == player and is_legal(position.board, player, move) and beats >= 0
+    :over => position.turn is none
+  }
+}
 
 pub fn App.new(take county: County, skill: Skill) -> App {
   game = Game.new(county.board)
-  var app = App { county, skill, game }
-  app.begin_turn()
-  app
+  phase = opening_phase(game, skill, is_on_autopilot: false, intended: none)
+  App { county, skill, game, phase }
 }
 
 pub fn App.choices(self) -> List<Strip> { aim.choices(@game.board, :you) }
 
 // The strip that's most like `wanted`, or else the largest unfolding.
-fn App.opening_aim(self, wanted: Strip?) -> Strip {
-  if wanted is some(strip) and aim.nearest(@game.board, :you, strip) is some(near) { return near }
-  @choices().first() else panic("a player with room has an edge")
+fn opening_aim(board: Board, wanted: Strip?) -> Strip {
+  proved require board.has_room(:you)
+  claim aim.can_aim_at(board, :you, result)
+  claim if wanted is some(strip) and aim.can_aim_at(board, :you, strip) { result == strip }
+
+  if wanted is some(strip) and aim.nearest(board, :you, strip) is some(near) { return near }
+  aim.choices(board, :you).first() else panic("a player with room has an edge")
 }
 
 // What the computer would do. It plays the user's side keenly, whatever the rival's skill.
-fn App.computer_plan(self, player: Player) -> Plan {
-  skill: Skill = if player is :rival { @skill } else { :keen }
-  rival.choose_plan(@game.board, player, skill) else panic("a player with room has a plan")
+fn computer_plan(board: Board, player: Player, rival_skill: Skill) -> Plan {
+  proved require board.has_room(player)
+  claim result.is_sound(board, player) and is_legal(board, player, result.first_move())
+
+  skill: Skill = if player is :rival { rival_skill } else { :keen }
+  plan = rival.choose_plan(board, player, skill) else panic("a player with room has a plan")
+  proof plans.a_plan_starts_legally(board, player, plan)
+  plan
 }
 
-fn App.begin_turn(edit self) {
-  @phase = match @game.turn {
+fn opening_phase(game: Game, skill: Skill, is_on_autopilot: Bool, intended: Strip?) -> Phase {
+  claim suits(result, game)
+
+  match game.turn {
     none => :over
-    some(:you) if not @is_on_autopilot => :aiming(@opening_aim(@intended))
-    some(player) => :watching(player, @computer_plan(player).first_move(), 0)
+    some(:you) if not is_on_autopilot => :aiming(opening_aim(game.board, intended))
+    some(player) => :watching(player, computer_plan(game.board, player, skill).first_move(), 0)
   }
 }
 
-// Fails, and changes nothing, if the move is refused.
 fn App.play(edit self, player: Player, move: Move) {
+  proved require @game.turn == player
+  claim succeeds == is_legal((old @game).board, player, move)
+  claim if fails { identical(self, old self) }
+  claim if succeeds and move is :unfold(strip) {
+    is_unfolded(@game.board, (old @game).board, player, strip)
+  }
+
   before = Snapshot { game: @game, last_deeds: @last_deeds }
   score_before = @game.board.score(player)
   @game.play(move)
@@ -87,12 +115,14 @@ fn App.play(edit self, player: Player, move: Move) {
     :snip(hole) => :snipped(@county.parish_at(hole))
   }
 
-  @begin_turn()
+  @phase = opening_phase(@game, @skill, @is_on_autopilot, @intended)
 }
 
 // Aims at the choice that's `steps` on from the present one, or at the first if that isn't in the
 // list.
 fn App.cycle(edit self, choices: [Strip], steps: Int) {
+  proved require every choice in choices { aim.can_aim_at(@game.board, :you, choice) }
+
   :aiming(strip) = @phase else return
   if choices.is_empty() { return }
   next = choices.find_where(choice => choice.edge == strip.edge).map(index => index + steps) else 0
@@ -114,7 +144,27 @@ pub fn App.deepen(edit self, steps: Int) {
   if strips.get(index + steps) is some(next) { @phase = :aiming(next) }
 }
 
+// Whether `after` is `before` with a mirror image of the player's cloth in the strip.
+spec fn is_unfolded(after: Board, before: Board, player: Player, strip: Strip) -> Bool {
+  every square: Square {
+    if square.is_on_map() {
+      source = strip.edge.reflect(square)
+      after.at(square)
+        == before.at(if before.lifts(player, strip, source) { source } else { square })
+    }
+  }
+}
+
 pub fn App.unfold(edit self) {
+  // The strip that's unfolded is the one aimed at. If it's refused, the turn goes on as it was.
+  claim if old @phase is :aiming(strip) {
+    if (old @game).board.refusal(:you, strip) is none {
+      is_unfolded(@game.board, (old @game).board, :you, strip)
+    } else {
+      @game == old @game and @phase == old @phase
+    }
+  }
+
   :aiming(strip) = @phase else return
 
   @intended = none
@@ -133,7 +183,7 @@ pub fn App.pick_up_scissors(edit self) {
 }
 
 pub fn App.put_down_scissors(edit self) {
-  if @phase is :snipping(strip, _) { @phase = :aiming(@opening_aim(strip)) }
+  if @phase is :snipping(strip, _) { @phase = :aiming(opening_aim(@game.board, strip)) }
 }
 
 pub fn App.move_scissors(edit self, direction: Direction) {
@@ -152,7 +202,8 @@ pub fn App.snip(edit self) {
 // Points at the move that the computer would make, without making it.
 pub fn App.hint(edit self) {
   :aiming(_) = @phase else return
-  plan = @computer_plan(:you)
+  plan = computer_plan(@game.board, :you, @skill)
+  proof aim.a_ready_plan_is_offered(@game.board, :you, plan)
   @phase = match plan.first_move() {
     :unfold(strip) => :aiming(strip)
     :snip(hole) => :snipping(plan.strip, hole)
@@ -161,7 +212,7 @@ pub fn App.hint(edit self) {
 
 pub fn App.set_autopilot(edit self, is_on: Bool) {
   (@is_on_autopilot, @intended) = (is_on, none)
-  if @game.turn == :you { @begin_turn() }
+  if @game.turn == :you { @phase = opening_phase(@game, @skill, is_on, intended: none) }
 }
 
 pub fn App.can_undo(self) -> Bool { not @past.is_empty() }
@@ -170,7 +221,8 @@ pub fn App.can_undo(self) -> Bool { not @past.is_empty() }
 pub fn App.undo(edit self) {
   Snapshot { game, last_deeds } = @past.pop() else return
   (@game, @last_deeds) = (game, last_deeds)
-  @set_autopilot(false)
+  (@is_on_autopilot, @intended) = (false, none)
+  @phase = opening_phase(@game, @skill, is_on_autopilot: false, intended: none)
 }
 
 // A stray key mustn't throw away a game that's under way.
