@@ -21,6 +21,9 @@ pub type Phase =
 // A player's last move.
 pub type Deed = unfolded(squares: Int, parish: Text) | snipped(parish: Text)
 
+// One place on or back in a list.
+pub type Steps = Int where -1 <= it <= 1
+
 // How things stood before one of the user's moves.
 data Snapshot { game: Game, last_deeds: Map<Player, Deed> }
 
@@ -57,6 +60,8 @@ spec fn suits(phase: Phase, position: Game) -> Bool {
 }
 
 pub fn App.new(take county: County, skill: Skill) -> App {
+  claim never panics
+
   game = Game.new(county.board)
   phase = opening_phase(game, skill, is_on_autopilot: false, intended: none)
   App { county, skill, game, phase }
@@ -97,6 +102,7 @@ fn opening_phase(game: Game, skill: Skill, is_on_autopilot: Bool, intended: Stri
 
 fn App.play(edit self, player: Player, move: Move) {
   proved require @game.turn == player
+  claim never panics
   claim succeeds == is_legal((old @game).board, player, move)
   claim if fails { identical(self, old self) }
   claim if succeeds and move is :unfold(strip) {
@@ -120,7 +126,7 @@ fn App.play(edit self, player: Player, move: Move) {
 
 // Aims at the choice that's `steps` on from the present one, or at the first if that isn't in the
 // list.
-fn App.cycle(edit self, choices: [Strip], steps: Int) {
+fn App.cycle(edit self, choices: [Strip], steps: Steps) {
   proved require every choice in choices { aim.can_aim_at(@game.board, :you, choice) }
 
   :aiming(strip) = @phase else return
@@ -129,15 +135,23 @@ fn App.cycle(edit self, choices: [Strip], steps: Int) {
   @phase = :aiming(choices[next.floor_mod(choices.size)])
 }
 
-pub fn App.step_through_edges(edit self, steps: Int) { @cycle(@choices(), steps) }
+pub fn App.step_through_edges(edit self, steps: Steps) {
+  claim never panics
+
+  @cycle(@choices(), steps)
+}
 
 // Aims at the next edge that faces this way, if there is one.
 pub fn App.face(edit self, direction: Direction) {
+  claim never panics
+
   @cycle(@choices().filter(choice => choice.edge.facing == direction), 1)
 }
 
 // Makes the strip deeper, or thinner if `steps` is negative, as far as there's cloth.
-pub fn App.deepen(edit self, steps: Int) {
+pub fn App.deepen(edit self, steps: Steps) {
+  claim never panics
+
   :aiming(strip) = @phase else return
   strips = aim.strips_behind(@game.board, :you, strip.edge)
   index = strips.find(strip) else panic("the aim is always one of its edge's strips")
@@ -156,6 +170,8 @@ spec fn is_unfolded(after: Board, before: Board, player: Player, strip: Strip) -
 }
 
 pub fn App.unfold(edit self) {
+  claim never panics
+
   // The strip that's unfolded is the one aimed at. If it's refused, the turn goes on as it was.
   claim if old @phase is :aiming(strip) {
     if (old @game).board.refusal(:you, strip) is none {
@@ -177,21 +193,29 @@ pub fn App.unfold(edit self) {
 
 // The scissors start on the first square that's in the strip's way, or else in its middle.
 pub fn App.pick_up_scissors(edit self) {
+  claim never panics
+
   :aiming(strip) = @phase else return
   aim.Preview { clear, snags } = aim.preview(@game.board, :you, strip)
   @phase = :snipping(strip, snags.first() else clear[clear.size / 2])
 }
 
 pub fn App.put_down_scissors(edit self) {
+  claim never panics
+
   if @phase is :snipping(strip, _) { @phase = :aiming(opening_aim(@game.board, strip)) }
 }
 
 pub fn App.move_scissors(edit self, direction: Direction) {
+  claim never panics
+
   :snipping(strip, square) = @phase else return
   if square.step(direction).is_on_map() { @phase = :snipping(strip, square.step(direction)) }
 }
 
 pub fn App.snip(edit self) {
+  claim never panics
+
   :snipping(strip, hole) = @phase else return
   @intended = strip
 
@@ -201,6 +225,8 @@ pub fn App.snip(edit self) {
 
 // Points at the move that the computer would make, without making it.
 pub fn App.hint(edit self) {
+  claim never panics
+
   :aiming(_) = @phase else return
   plan = computer_plan(@game.board, :you, @skill)
   proof aim.a_ready_plan_is_offered(@game.board, :you, plan)
@@ -211,6 +237,8 @@ pub fn App.hint(edit self) {
 }
 
 pub fn App.set_autopilot(edit self, is_on: Bool) {
+  claim never panics
+
   (@is_on_autopilot, @intended) = (is_on, none)
   if @game.turn == :you { @phase = opening_phase(@game, @skill, is_on, intended: none) }
 }
@@ -219,6 +247,8 @@ pub fn App.can_undo(self) -> Bool { not @past.is_empty() }
 
 // Takes back the user's last move, and whatever the rival has done since.
 pub fn App.undo(edit self) {
+  claim never panics
+
   Snapshot { game, last_deeds } = @past.pop() else return
   (@game, @last_deeds) = (game, last_deeds)
   (@is_on_autopilot, @intended) = (false, none)
@@ -230,6 +260,8 @@ pub fn App.can_change_county(self) -> Bool { not @can_undo() or @phase is :over 
 
 // Moves the computer's turn along. An unfolding opens by a row at each beat.
 pub fn App.beat(edit self) {
+  claim never panics
+
   :watching(player, move, beats) = @phase else return
   opening = if move is :unfold(strip) { Int(strip.depth) } else { 1 }
   is_hurried = @is_on_autopilot or not @game.board.has_room(:you)
@@ -237,6 +269,7 @@ pub fn App.beat(edit self) {
   if beats < opening + pause {
     @phase = :watching(player, move, beats + 1)
   } else {
+    prove is_legal(@game.board, player, move)
     @play(player, move) catch _ { panic("the computer only chooses legal moves") }
   }
 }
@@ -246,7 +279,7 @@ pub fn App.strip_on_show(self) -> (Player, Strip)? {
   match @phase {
     :aiming(strip) | :snipping(strip, _) => (Player.you, strip)
     :watching(player, :unfold(strip), beats) => {
-      (player, Strip { ..strip, depth: Depth(min(beats + 1, strip.depth)) })
+      (player, Strip { ..strip, depth: Depth(min(beats, strip.depth - 1) + 1) })
     }
     :watching(_, :snip(_), _) | :over => none
   }

@@ -95,6 +95,7 @@ pub fn Board.refusal(self, player: Player, strip: Strip) -> Refusal? {
   claim (result is none)
     == (@has_edge(player, strip.edge)
       and every square: Square { not @snags(player, strip, square) })
+  claim if @has_edge(player, strip.edge) { result is none | some(:blocked) }
 
   if not @has_edge(player, strip.edge) { return :not_an_edge }
   for y in 0..map_height {

@@ -12,6 +12,8 @@ table subject(player: Player) -> Str {
 fn squares(count: Int) -> Text { count.with_noun("square", "squares") }
 
 pub fn last_deed(app: App, player: Player) -> Text {
+  claim never panics
+
   if app.game.turn is not none and not app.game.board.has_room(player) {
     return "{subject(player)} can't unfold any more, even by snipping."
   }
@@ -62,6 +64,8 @@ fn result_line(app: App) -> Text {
 }
 
 pub fn headline(app: App) -> Text {
+  claim never panics
+
   match app.phase {
     :aiming(strip) => aim_line(app, strip)
     :snipping(_, hole) => if app.game.board.at(hole).is_cloth_of(:you) {
@@ -77,6 +81,8 @@ pub fn headline(app: App) -> Text {
 }
 
 pub fn advice(app: App) -> Str {
+  claim never panics
+
   match app.phase {
     :aiming(strip) if app.game.board.refusal(:you, strip) is not none => {
       "The cloth marked !! would land on ><. Snip it with s, or try another strip."

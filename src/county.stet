@@ -10,8 +10,10 @@ pub type CountyNumber = Int where 0 <= it
 pub fn random_number() -> CountyNumber { Random.below(100_000) }
 
 // A parish is the land that's nearer to its steeple than to any other.
-pub data Parish { name: Text, steeple: Square }
+pub data Parish { name: Text, steeple: Square } where steeple.is_on_map()
+
 pub data County { number: CountyNumber, board: Board, parishes: List<Parish> }
+  where parishes.size > 0
 
 const parish_names: List<Text> = [
   "Little Snoring", "Great Napping", "Nether Crumpet", "Upper Scone", "Much Buttering",
@@ -111,7 +113,8 @@ pub fn County.new(number: CountyNumber) -> County {
 
 pub fn County.parish_at(self, square: Square) -> Text {
   nearest = @parishes.min_by(parish => {
-    (parish.steeple.x - square.x).pow(2) + (parish.steeple.y - square.y).pow(2)
+    (dx, dy) = (parish.steeple.x - square.x, parish.steeple.y - square.y)
+    dx * dx + dy * dy
   })
 
   nearest?.name else panic("a county has parishes")

@@ -83,6 +83,8 @@ fn mark_strip(edit marks: Map<Square, Tile>, board: Board, player: Player, strip
 }
 
 pub fn draw(edit frame: Frame, app: App) {
+  claim never panics
+
   board = app.game.board
   var marks = Map<Square, Tile>()
   if app.phase is :aiming(_) { mark_reach(edit marks, board, app.choices()) }

@@ -378,6 +378,20 @@ test "a turn starts on the largest unfolding, with dots on all the others" (
     == Set.of(covers.flat_map(squares => squares.keys()))
 }
 
+test "hinted snips lead back to their strip, if the rival leaves it alone" (seed: u16) {
+  set_time_limit(120s)
+  var app = App.new(County.new(seed), :sleepy)
+  while app.phase is :aiming(_) {
+    plan = rival.choose_plan(app.game.board, :you, :keen) else panic("you have room")
+    app.hint()
+    if plan.snips.is_empty() { app.unfold() } else { app.snip() }
+    while app.phase is :watching(_, _, _) { app.beat() }
+    if not plan.snips.is_empty() and app.game.board.refusal(:you, plan.strip) is none {
+      expect app.phase == :aiming(plan.strip)
+    }
+  }
+}
+
 test "the rival makes the move that it has shown" (seed: u16, moves: Moves) {
   set_time_limit(120s)
   var picnic = Picnic.on(each_position(seed, moves).board, :sleepy)
