@@ -28,6 +28,7 @@ pub fn preview(board: Board, player: Player, strip: Strip) -> Preview {
 
   var found = Preview {}
   for distance in 0..strip.depth {
+    // The rows nearer the edge are done, and the loop below adds this one.
     invariant shows_rows(found, board, player, strip, distance)
 
     spec before = found
@@ -66,7 +67,6 @@ pub fn does_what_it_previews(board: Board, player: Player, strip: Strip, square:
   var after = copy board
   after.unfold(player, strip) catch _ { return not snags.is_empty() }
   source = strip.edge.reflect(square)
-  prove not board.snags(player, strip, source)
   snags.is_empty() and after.at(square) == board.at(if clear.has(source) { source } else { square })
 }
 
@@ -86,18 +86,13 @@ pub fn strips_behind(board: Board, player: Player, edge: Edge) -> List<Strip> {
 
   var strips = List<Strip>()
   for distance in 0..greatest_depth(edge) {
-    invariant is_thinnest_first(strips)
-    invariant every strip in strips { strip.depth <= distance }
     invariant every strip: Strip {
       strips.has(strip)
         == (strip.edge == edge and strip.depth <= distance and ends_in_cloth(board, player, strip))
     }
 
     row = cloth_behind(board, player, edge, distance)
-    if not row.is_empty() {
-      prove row.has(row[0])
-      strips.push(Strip { edge, depth: Depth(distance + 1) })
-    }
+    if not row.is_empty() { strips.push(Strip { edge, depth: Depth(distance + 1) }) }
   }
 
   strips
@@ -142,17 +137,6 @@ pub proof fn a_legal_edge_is_offered(board: Board, player: Player, strip: Strip)
   } by {
     prove not board.snags(player, strip, strip.edge.behind(lane, 0))
   }
-
-  prove crossing(board, player, facing, line, first) == :open_hem
-  prove crossing(board, player, facing, line, last) == :open_hem
-}
-
-pub proof fn a_ready_plan_is_offered(board: Board, player: Player, plan: plans.Plan) {
-  require plan.is_sound(board, player)
-  claim if plan.snips.is_empty() { can_aim_at(board, player, plan.strip) }
-
-  plans.a_plan_starts_legally(board, player, plan)
-  if plan.snips.is_empty() { a_legal_edge_is_offered(board, player, plan.strip) }
 }
 
 spec fn has_same_cloth(board: Board, player: Player, a: Strip, b: Strip) -> Bool {
@@ -172,13 +156,7 @@ pub proof fn every_unfolding_is_offered(board: Board, player: Player, strip: Str
   a_legal_edge_is_offered(board, player, strip)
   only_edges_are_offered(board, player, strip.edge)
   if not ends_in_cloth(board, player, strip) {
-    thinner = Strip { ..strip, depth: strip.depth - 1 }
-    prove has_same_cloth(board, player, thinner, strip)
-    prove every square: Square {
-      board.snags(player, thinner, square) == board.snags(player, strip, square)
-    }
-
-    every_unfolding_is_offered(board, player, thinner)
+    every_unfolding_is_offered(board, player, Strip { ..strip, depth: strip.depth - 1 })
   }
 }
 

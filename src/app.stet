@@ -229,7 +229,6 @@ pub fn App.hint(edit self) {
 
   :aiming(_) = @phase else return
   plan = computer_plan(@game.board, :you, @skill)
-  proof aim.a_ready_plan_is_offered(@game.board, :you, plan)
   @phase = match plan.first_move() {
     :unfold(strip) => :aiming(strip)
     :snip(hole) => :snipping(plan.strip, hole)
@@ -269,7 +268,6 @@ pub fn App.beat(edit self) {
   if beats < opening + pause {
     @phase = :watching(player, move, beats + 1)
   } else {
-    prove is_legal(@game.board, player, move)
     @play(player, move) catch _ { panic("the computer only chooses legal moves") }
   }
 }

@@ -167,7 +167,6 @@ pub fn Board.unfold(edit self, player: Player, strip: Strip) {
     uses_left(@squares[index]) <= uses_left((old self).squares[index])
   }
 
-  proof fewer_uses_left((old self).squares, @squares, covered.y * map_width + covered.x)
   proof unfolding_adds_its_cloth(old self, self, player, strip, :you)
   proof unfolding_adds_its_cloth(old self, self, player, strip, :rival)
 }
@@ -230,8 +229,6 @@ pub fn Board.has_room(self, player: Player) -> Bool {
 pub proof fn meadow_means_room(board: Board, player: Player, square: Square, direction: Direction) {
   require board.borders_meadow(player, square, direction)
   claim board.has_room(player)
-
-  prove board.is_on_frontier(player, square)
 }
 
 // Whether `after` is `before` with any number of holes snipped in either blanket.

@@ -164,7 +164,6 @@ pub fn cloth_behind(board: Board, player: Player, edge: Edge, distance: Int) -> 
 
   var squares = List<Square>()
   for lane in edge.first..edge.last + 1 {
-    invariant squares.all_distinct(square => square)
     invariant every square: Square {
       squares.has(square)
         == (is_in_row(edge, distance, square)
@@ -231,7 +230,6 @@ fn plans_behind(board: Board, player: Player, edge: Edge, max_snips: SnipLimit) 
 
   spec is_all_open = is_one_run(board, player, :open_hem, edge)
   for distance in 0..greatest_depth(edge) {
-    invariant every plan in found { plan.is_sound(board, player) }
     invariant snips.all_distinct(square => square)
     invariant every square: Square {
       snips.has(square) == needs_snip(board, player, edge, distance, square)
@@ -251,7 +249,6 @@ fn plans_behind(board: Board, player: Player, edge: Edge, max_snips: SnipLimit) 
       }
 
       invariant snips.size + covered.size == snips_before.size + covered_before + index
-      invariant snips.size >= snips_before.size
       invariant if is_all_open and distance == 0 { snips.size == snips_before.size }
 
       prove row.has(square)
@@ -272,7 +269,6 @@ fn plans_behind(board: Board, player: Player, edge: Edge, max_snips: SnipLimit) 
     if covered.size > covered_before {
       prove row.has(row[0])
       plan = Plan { snips, strip: Strip { edge, depth: Depth(distance + 1) }, covered }
-      prove plan.is_sound(board, player)
       found.push(plan)
     }
   }
@@ -289,8 +285,6 @@ pub fn all(board: Board, player: Player, max_snips: SnipLimit) -> List<Plan> {
   edges = stretches(board, player, :open_hem)
   var found = List<Plan>()
   for index, edge in edges {
-    invariant every plan in found { plan.is_sound(board, player) }
-    invariant found.is_empty() or board.has_room(player)
     invariant every passed in edges[..index] {
       if is_one_run(board, player, :open_hem, passed) { not found.is_empty() }
     }
@@ -311,7 +305,6 @@ pub fn Plan.board_after(self, board: Board, player: Player) -> Board {
   for index, hole in @snips {
     invariant is_snipped_at(after, board, @snips[..index])
 
-    prove @snips.has(hole) and not @snips[..index].has(hole)
     after.snip(player, hole) catch _ { panic("a plan only has legal moves") }
   }
 

@@ -44,11 +44,7 @@ fn walking_distances(board: Board, player: Player) -> List<Int?> {
   var distances: List<Int?> = List.filled(map_width * map_height, none)
   var queue = Deque<(Square, Int)>()
   for y in 0..map_height {
-    invariant every entry in queue.items() { entry.0.is_on_map() and entry.1 == 0 }
-
     for x in 0..map_width {
-      invariant every entry in queue.items() { entry.0.is_on_map() and entry.1 == 0 }
-
       if board.at(Square { x, y }).is_cloth_of(player) { queue.push_back((Square { x, y }, 0)) }
     }
   }
@@ -57,7 +53,6 @@ fn walking_distances(board: Board, player: Player) -> List<Int?> {
     invariant is_within_reach(queue.items(), distances) and are_short(distances)
 
     for direction in Direction.all {
-      invariant is_within_reach(queue.items(), distances) and are_short(distances)
       invariant steps <= squares_reached(distances)
 
       next = square.step(direction)

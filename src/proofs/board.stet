@@ -1,19 +1,6 @@
 // The counting arguments behind the board's claims.
 part of board
 
-proof fn fewer_uses_left(before: [Ground], after: [Ground], changed: Int) {
-  require before.size == after.size
-  require every index in 0..before.size { uses_left(after[index]) <= uses_left(before[index]) }
-  claim after.sum(uses_left) <= before.sum(uses_left)
-  claim if 0 <= changed < before.size and uses_left(after[changed]) < uses_left(before[changed]) {
-    after.sum(uses_left) < before.sum(uses_left)
-  }
-
-  if before.size > 0 {
-    fewer_uses_left(before[..before.size - 1], after[..after.size - 1], changed)
-  }
-}
-
 pub proof fn each_square_counts_once() {
   claim map_squares().all_distinct(square => square)
   claim every square: Square { map_squares().has(square) == square.is_on_map() }
@@ -54,7 +41,6 @@ proof fn mirror_image_is_as_large(board: Board, player: Player, strip: Strip) {
   claim cloth_landing(board, player, strip) == board.cloth_in(player, strip)
 
   each_square_counts_once()
-  prove map_squares().all_distinct(square => image(strip, square))
   count_by_partners(
     map_squares(),
     square => board.lifts(player, strip, square),

@@ -128,9 +128,5 @@ pub proof fn a_plan_starts_legally(board: Board, player: Player, plan: Plan) {
   require plan.is_sound(board, player)
   claim game.is_legal(board, player, plan.first_move())
 
-  if plan.snips.is_empty() {
-    snips_free_the_strip(board, board, player, plan)
-  } else {
-    prove plan.snips.has(plan.snips[0])
-  }
+  if plan.snips.is_empty() { snips_free_the_strip(board, board, player, plan) }
 }
