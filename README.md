@@ -51,23 +51,43 @@ covers scores 1. It pays to fence off meadow first, and to fill it later.
 - The game is over exactly when nobody's cloth is beside open meadow. Without that, no number of
   snips would let a player unfold, and with it, two are enough. A player who has it is never skipped.
 - No game goes on for ever.
-- The winner has the higher score, and a draw has equal ones.
+- A score is the number of squares of the map under that player's cloth. An unfolding adds as many
+  as there are in its strip, a snip takes one, and neither changes the other player's.
+- Whoever has more cloth on the map wins, and equal amounts draw.
+- A strip is the rectangle behind its edge, as wide as the edge and as deep as you chose.
+- Every legal unfolding is among the strips on offer, and you only ever aim at one that's on offer.
+- The squares that a preview lists are exactly those that the unfolding covers, and it lists a snag
+  exactly when the unfolding is refused. The strip that's unfolded is the one that you aimed at.
+- However ragged the blankets, a player whose turn it is has an edge to aim at, and the computer has
+  a plan for them that can be carried out. The move that it shows is legal.
+- In any position, nothing panics in aiming, unfolding, snipping, a hint, undo or the computer's
+  turn, or in drawing the map and wording the lines under it.
+
+The proofs take what counts as an edge as given, and stop short of the keys and of what appears on
+the screen. The one about your aim also assumes that `Edge.behind`, a line of arithmetic, returns.
 
 ## What's only tested
-- What counts as an edge, which squares are in a strip, and the counting of scores. The proofs take
-  those definitions as given.
-- That you can preview every legal unfolding, and that it does what its preview shows. These are
-  compared with trying every strip on the board, in positions from random games.
-- That both players get the same ground.
-- That the rival always finds a move, and that each skill beats the one below it on a few maps. Its
-  moves are checked by the same rules as yours when they're played.
-- The screen, the keys and undo.
+Random positions are of three kinds: games made from the computer's plans, games with snips anywhere,
+and maps of scattered scraps.
+- What counts as an edge. Edges and unfoldings are compared with a model that shares no rule with the
+  board, in random positions and on every blanket that fits in three by three.
+- That the keys reach every unfolding that the model finds, and that each preview is drawn on the
+  right squares and in the right colors. The map is read back from the screen.
+- That the turn after a snip starts on the strip that it was for, and other turns on the largest
+  unfolding.
+- That a county can always be laid out, and that both players get the same ground. That it has
+  parishes, with their steeples on the map, is also checked each time that one is made.
+- That the computer finishes thinking, and that each skill beats the one below it on a few maps.
+- What undo restores, the rest of the screen and the keys, and the terminal. Neither the screen's
+  layout nor the terminal code is proved free of panics.
 
 ## The code
 | In src/ | What it has |
 |-|-|
-| geometry, board, game | The rules, and their proofs |
+| geometry, board, game | The rules |
 | county | Laying out a map |
 | plans, rival | Finding moves, and the computer's choice among them |
 | aim, app | What the user can point at and do |
 | picture, commentary, view, main | The map, the words, the keys and the terminal |
+| proofs/ | Lemmas for the claims in board and plans |
+| model, positions, sketch, drawn_map | For tests: the slow model, boards to try, and reading the screen |
