@@ -160,9 +160,27 @@ pub proof fn every_unfolding_is_offered(board: Board, player: Player, strip: Str
   }
 }
 
-// A strip for each of the player's edges that has some meadow in front of it, with the largest
-// unfolding first. It's the deepest that fits, or the thinnest if none does. Edges that are refused
-// come last, and are listed so that the player can see what to snip.
+// The deepest strip that fits, and how many squares it covers. If none fits, it's the thinnest.
+fn best_strip(board: Board, player: Player, edge: Edge) -> (Strip, Size) {
+  proved require is_offered(board, player, edge)
+  claim result.0.edge == edge and can_aim_at(board, player, result.0)
+
+  proof only_edges_are_offered(board, player, edge)
+  var best = Strip { edge, depth: 1 }, size = 0
+  for strip in strips_behind(board, player, edge) {
+    invariant best.edge == edge and ends_in_cloth(board, player, best)
+
+    Preview { clear, snags } = preview(board, player, strip)
+    if not snags.is_empty() { break }
+    (best, size) = (strip, clear.size)
+  }
+
+  (best, size)
+}
+
+// The best strip for each of the player's edges that has some meadow in front of it, with the
+// largest unfolding first. Edges that are refused come last, and are listed so that the player can
+// see what to snip.
 pub fn choices(board: Board, player: Player) -> List<Strip> {
   claim every choice in result { can_aim_at(board, player, choice) }
   claim every edge: Edge {
@@ -174,30 +192,11 @@ pub fn choices(board: Board, player: Player) -> List<Strip> {
   claim if board.has_room(player) { not result.is_empty() }
 
   proof plans.room_means_a_run(board, player, :any_hem)
-  edges = stretches(board, player, :any_hem)
-  var found = List<(Strip, Int)>()
-  for index, edge in edges {
-    invariant every entry in found { can_aim_at(board, player, entry.0) }
-    invariant every passed in edges[..index] {
-      if has_open_lane(board, player, passed) {
-        any entry in found { entry.0.edge == passed }
-      }
-    }
+  edges = stretches(board, player, :any_hem).filter(edge => faces_meadow(board, player, edge))
 
-    if not faces_meadow(board, player, edge) { continue }
-    proof only_edges_are_offered(board, player, edge)
-    var best = Strip { edge, depth: 1 }, size = 0
-    for strip in strips_behind(board, player, edge) {
-      invariant best.edge == edge and ends_in_cloth(board, player, best)
-
-      Preview { clear, snags } = preview(board, player, strip)
-      if not snags.is_empty() { break }
-      (best, size) = (strip, clear.size)
-    }
-
-    found.push((best, size))
-  }
-
+  // This step keeps the proof quick.
+  prove every edge: Edge { edges.has(edge) == is_offered(board, player, edge) }
+  found = edges.map(edge => best_strip(board, player, edge))
   found.sorted_by(((_, size)) => -size).map(((strip, _)) => strip)
 }
 
