@@ -118,6 +118,7 @@ pub fn stretches(board: Board, player: Player, kind: RunKind) -> List<Edge> {
 
   var found = List<Edge>()
   for index, facing in Direction.all {
+    // Every stretch that faces one of the earlier directions has been found.
     invariant every edge: Edge {
       found.has(edge)
         == (Int(edge.facing) < index and is_inland(edge) and is_stretch(board, player, kind, edge))
