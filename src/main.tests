@@ -64,3 +64,13 @@ test "a county's number can't be negative or a word" {
   Env.arguments = ["--county", each("-1", "kent")]
   expect main() == 2
 }
+
+test "Esc puts the scissors down, even with an arrow right behind it" {
+  run_as_written()
+  Env.arguments = ["--county", "11"]
+  Stdin.after(1s, "s")
+  Stdin.after(2s, "\x1b\x1b[B")
+  Stdin.after(3s, "\r")
+  Stdin.after(4s, "q")
+  expect main() == 0 and last_screen(Stdout.out).contains("You unfolded 8 squares")
+}
