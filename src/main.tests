@@ -74,3 +74,25 @@ test "Esc puts the scissors down, even with an arrow right behind it" {
   Stdin.after(4s, "q")
   expect main() == 0 and last_screen(Stdout.out).contains("You unfolded 8 squares")
 }
+
+// The screen after these keys have been typed, with this long between one and the next.
+fn screen_after(keys: [Str], gap: Duration) -> Text {
+  Env.arguments = ["--county", "11"]
+  Stdout.out = []
+  for index, key in keys { Stdin.after(1s + gap * index, key) }
+  Stdin.after(2s + gap * keys.size, "\x03")
+  _ = main()
+  last_screen(Stdout.out)
+}
+
+// These keys make no move, so time doesn't change what they do.
+fn each_idle_key() -> Str {
+  each("\x1b", "\x1b[A", "\x1b[C", "\t", "\x1b[Z", "-", "_", "s", "h", "?")
+}
+
+test "keys do the same however fast they arrive" {
+  run_as_written()  // Both runs have to get all of their keys.
+  set_time_limit(120s)
+  keys = [each("\t", "s", "?"), each_idle_key(), each_idle_key()]
+  expect screen_after(keys, gap: 1ms) == screen_after(keys, gap: 1s)
+}
