@@ -213,6 +213,12 @@ test "u takes back your move and the rival's reply, even after the end" {
   expect picnic.press("u") == second_screen and picnic.press("u") == first_screen
 }
 
+test "undo, or taking over from the computer, comes back to the strip that you snipped for" {
+  var picnic = Picnic.new(["aaa...", "aaa.^.", "aaa...", "~~~~~~", "aaaaaaaaa........."])
+  expect picnic.press("\t++s\r").contains("3 deep: covers 8 squares")
+  expect picnic.press(each("\ru", "s\ru", "ff")).contains("3 deep: covers 8 squares")
+}
+
 test "n changes the county before a game or after it, but not during one" {
   var picnic = Picnic.new(["a..."])
   expect picnic.press("\rn").contains("You      2")
