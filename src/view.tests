@@ -3,6 +3,7 @@ import random
 import ./board { Board }
 import ./county { County }
 import ./drawn_map { DrawnMap }
+import ./game { Game }
 import ./geometry { Edge, Square, Strip }
 import ./model
 import ./positions { Moves, all_squares, cloth_of, each_position, squares_that_differ }
@@ -45,6 +46,11 @@ fn Picnic.wait(edit self) -> Text {
   }
 
   @screen()
+}
+
+// This is quicker than `wait`, since it draws nothing.
+fn Picnic.skip_waiting(edit self) {
+  while @app.phase is :watching(_, _, _) { @app.beat() }
 }
 
 // The top left of the map, inside the hedge.
@@ -305,7 +311,7 @@ test "a game in which you cut your blanket to rags ends, and the most cloth wins
       expect picnic.app.game.board.at(hole) == :molehill
     }
 
-    while picnic.app.phase is :watching(_, _, _) { picnic.app.beat() }
+    picnic.skip_waiting()
   }
 
   yours = cloth_of(picnic.app.game.board, :you).size
@@ -412,4 +418,29 @@ test "the rival makes the move that it has shown" (seed: u16, moves: Moves) {
 
   expect shown.marked("░░").union(shown.marked("8<"))
     == squares_that_differ(before, picnic.app.game.board)
+}
+
+test "however you come back to a turn, it starts as it first did" (seed: u16, moves: Moves) {
+  set_time_limit(120s)
+  var picnic = Picnic.on(each_position(seed, moves, scatter_span: 9).board, :sleepy)
+  var rng = random.new(seed), starts = List<(Game, Text)>()
+  picnic.skip_waiting()
+  while starts.size < 6 and picnic.app.phase is :aiming(_) {
+    (position, screen) = (copy picnic.app.game, picnic.screen())
+    expect picnic.press("\tff") == screen
+    starts.push((position, screen))
+
+    // An unfolding may be refused, and then the turn goes on.
+    while picnic.app.game == position {
+      _ = picnic.press("\t".repeat(rng.below(4)) + "+" + if rng.chance(0.5) { "s\r" } else { "\r" })
+    }
+
+    picnic.skip_waiting()
+  }
+
+  for (position, screen) in reverse starts {
+    expect picnic.press("u") == screen and picnic.app.game == position
+  }
+
+  expect not picnic.app.can_undo()
 }
