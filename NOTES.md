@@ -35,4 +35,6 @@
   the one on show under the scissors, which after a hint is the one that the hint means to unfold. If
   it has lost a corner or still lacks one, the turn starts on the narrowest edge that takes in its
   hem. If none of its hem faces open meadow any more, the turn starts on the largest unfolding.
+- A turn that you come back to, by undo or by taking over from the computer, starts as it first did.
+  If the computer made your last move, even a snip, that's on the largest unfolding.
 - The rival always makes the same move in the same position. Games aren't saved.

@@ -25,7 +25,7 @@ pub type Deed = unfolded(squares: Int, parish: Text) | snipped(parish: Text)
 pub type Steps = Int where -1 <= it <= 1
 
 // How things stood before one of the user's moves.
-data Snapshot { game: Game, last_deeds: Map<Player, Deed> }
+data Snapshot { game: Game, last_deeds: Map<Player, Deed>, intended: Strip? }
 
 // How long the computer's move stays on show once it's fully open, and before it's played.
 const pause_beats = 7
@@ -42,7 +42,7 @@ pub type App {
   // Whether the computer is playing the user's side too.
   pub readonly is_on_autopilot: Bool = false,
   pub is_reading_rules: Bool = false,
-  // The strip that the user last snipped for, which their next turn comes back to.
+  // If the user's last move was a snip, the strip that it was for. Their next turn starts there.
   intended: Strip? = none,
   past: List<Snapshot> = [],
 }
@@ -109,10 +109,14 @@ fn App.play(edit self, player: Player, move: Move) {
     is_unfolded(@game.board, (old @game).board, player, strip)
   }
 
-  before = Snapshot { game: @game, last_deeds: @last_deeds }
+  before = Snapshot { game: @game, last_deeds: @last_deeds, intended: @intended }
   score_before = @game.board.score(player)
   @game.play(move)
-  if player is :you { @past.push(before) }
+  if player is :you {
+    @past.push(before)
+    @intended = if @phase is :snipping(strip, _) { strip } else { none }
+  }
+
   @last_deeds[player] = match move {
     :unfold(Strip { edge, depth }) => {
       middle = edge.ahead((edge.first + edge.last) / 2, depth / 2)
@@ -183,8 +187,6 @@ pub fn App.unfold(edit self) {
 
   :aiming(strip) = @phase else return
 
-  @intended = none
-
   // The preview already says why it's refused.
   @play(:you, :unfold(strip)) catch refusal {
     if refusal is not :blocked { panic("the aim is always at an edge") }
@@ -216,8 +218,7 @@ pub fn App.move_scissors(edit self, direction: Direction) {
 pub fn App.snip(edit self) {
   claim never panics
 
-  :snipping(strip, hole) = @phase else return
-  @intended = strip
+  :snipping(_, hole) = @phase else return
 
   // The headline already says if this isn't the user's cloth.
   @play(:you, :snip(hole)) catch _ {}
@@ -238,8 +239,8 @@ pub fn App.hint(edit self) {
 pub fn App.set_autopilot(edit self, is_on: Bool) {
   claim never panics
 
-  (@is_on_autopilot, @intended) = (is_on, none)
-  if @game.turn == :you { @phase = opening_phase(@game, @skill, is_on, intended: none) }
+  @is_on_autopilot = is_on
+  if @game.turn == :you { @phase = opening_phase(@game, @skill, is_on, @intended) }
 }
 
 pub fn App.can_undo(self) -> Bool { not @past.is_empty() }
@@ -248,10 +249,10 @@ pub fn App.can_undo(self) -> Bool { not @past.is_empty() }
 pub fn App.undo(edit self) {
   claim never panics
 
-  Snapshot { game, last_deeds } = @past.pop() else return
-  (@game, @last_deeds) = (game, last_deeds)
-  (@is_on_autopilot, @intended) = (false, none)
-  @phase = opening_phase(@game, @skill, is_on_autopilot: false, intended: none)
+  Snapshot { game, last_deeds, intended } = @past.pop() else return
+  (@game, @last_deeds, @intended) = (game, last_deeds, intended)
+  @is_on_autopilot = false
+  @phase = opening_phase(@game, @skill, @is_on_autopilot, @intended)
 }
 
 // A stray key mustn't throw away a game that's under way.
