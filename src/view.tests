@@ -119,6 +119,13 @@ test "cloth that would hang over the map's edge is marked on the hedge" {
   expect picnic.screen().lines()[2].starts_with("><░░←←!!")
 }
 
+test "cloth that would land beyond the hedge is marked on it too" {
+  var picnic = Picnic.new([".a~a"])
+  expect picnic.press("+").contains("would land on ><")
+  expect picnic.screen().lines()[2].starts_with("><░░←←≈≈!!")
+  expect picnic.press("s").lines()[2].starts_with("[]░░←←≈≈8<")
+}
+
 test "the rival shows its move, ignores keys meanwhile, and plays on once you're stuck" {
   var picnic = Picnic.new(["a.~", "~~~", "R..."])
   expect picnic.press("\r\r\r").contains("Your rival shakes out the blanket")
