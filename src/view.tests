@@ -451,3 +451,31 @@ test "however you come back to a turn, it starts as it first did" (seed: u16, mo
 
   expect not picnic.app.can_undo()
 }
+
+// Visits every strip that Tab and + lead to, which includes all that are refused.
+fn Picnic.tour_deepening(edit self, visit: fn(edit Picnic)) {
+  _ = @tour(
+    "\t",
+    (edit picnic) => loop {
+      strip = picnic.aim()
+      visit(edit picnic)
+      _ = picnic.press("+")
+      if picnic.aim() == strip { break }
+    },
+  )
+}
+
+test "each mark that the advice names is on the map or the hedge" (seed: u16, moves: Moves) {
+  set_time_limit(120s)
+  board = each_position(seed, moves, scatter_span: 7).board
+  if not board.has_room(:you) { return }
+  var picnic = Picnic.on(board, :sleepy)
+  picnic.tour_deepening(
+    (edit visited) => for key in ["s", "\x1b"] {
+      map = visited.press(key).lines()[1..19].join("\n")
+      for mark in ["!!", "><", "[]"] {
+        if commentary.advice(visited.app).contains(mark) { expect map.contains(mark) }
+      }
+    }
+  )
+}
