@@ -67,6 +67,12 @@ fn dye_at(board: Board, square: Square) -> Color {
   dye(player, shade)
 }
 
+// Where to mark a square's mirror image. One that's beyond the hedge is marked on the hedge.
+fn landing(strip: Strip, square: Square) -> Square {
+  Square { x, y } = strip.edge.reflect(square)
+  Square { x: x.clamp(-1, map_width), y: y.clamp(-1, map_height) }
+}
+
 fn mark_strip(edit marks: Map<Square, Tile>, board: Board, player: Player, strip: Strip) {
   preview = aim.preview(board, player, strip)
   for square in preview.clear {
@@ -78,7 +84,7 @@ fn mark_strip(edit marks: Map<Square, Tile>, board: Board, player: Player, strip
 
   for square in preview.snags {
     marks[square] = tile("!!", yellow, black)
-    marks[strip.edge.reflect(square)] = tile("><", black, yellow)
+    marks[landing(strip, square)] = tile("><", black, yellow)
   }
 }
 
@@ -90,7 +96,7 @@ pub fn draw(edit frame: Frame, app: App) {
   if app.phase is :aiming(_) { mark_reach(edit marks, board, app.choices()) }
   if app.strip_on_show() is some((player, strip)) { mark_strip(edit marks, board, player, strip) }
   if app.phase is :snipping(strip, hole) and board.lifts(:you, strip, hole) {
-    marks[strip.edge.reflect(hole)] = tile("[]", black, white)
+    marks[landing(strip, hole)] = tile("[]", black, white)
   }
 
   if app.phase is :snipping(_, hole) | :watching(_, :snip(hole), _) {
