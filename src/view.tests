@@ -158,6 +158,19 @@ test "the aim follows an edge whose corner was snipped off" {
   expect other.press(right + "s\r+").contains("2 deep: covers 2 squares")
 }
 
+test "the scissors warn that a snip in a corner narrows the strip" {
+  var picnic = Picnic.new(["aaa^..", "aaa..."])
+  expect picnic.press("++s").contains("This cuts a corner off")
+  expect picnic.corner(6, 2) == ["::::8<[][][]", "::::→→░░░░░░"]
+  expect picnic.press("\r").contains("3 deep: covers 3 squares")
+}
+
+test "the scissors warn that a snip leaves nothing of the strip to unfold" {
+  var picnic = Picnic.new(["aa.."])
+  expect picnic.press("s" + right).contains("After this snip, the strip can't be unfolded.")
+  expect picnic.corner(4, 1) == ["::8<[][]"]
+}
+
 test "after a hinted snip makes a corner, the turn starts on the strip that it freed" {
   var picnic = Picnic.on(County.new(11).board)
   for _ in 0..6 {
