@@ -308,13 +308,13 @@ test "whatever is pressed, the screen fits and Enter does what's previewed" (
   }
 }
 
-fn Picnic.snip_at(edit self, hole: Square) {
+fn Picnic.hold_scissors_over(edit self, hole: Square) {
   _ = @press("s")
   :snipping(_, start) = @app.phase else panic("s picks up the scissors")
   (dx, dy) = (hole.x - start.x, hole.y - start.y)
   across = (if dx < 0 { left } else { right }).repeat(dx.abs())
   along = (if dy < 0 { up } else { down }).repeat(dy.abs())
-  _ = @press(across + along + "\r")
+  _ = @press(across + along)
 }
 
 test "a game in which you cut your blanket to rags ends, and the most cloth wins" (seed: u16) {
@@ -327,7 +327,8 @@ test "a game in which you cut your blanket to rags ends, and the most cloth wins
       _ = picnic.press("h\r")
     } else {
       hole = rng.choice(cloth_of(picnic.app.game.board, :you)) else panic("you have cloth")
-      picnic.snip_at(hole)
+      picnic.hold_scissors_over(hole)
+      _ = picnic.press("\r")
       expect picnic.app.game.board.at(hole) == :molehill
     }
 
@@ -491,4 +492,29 @@ test "each mark that the advice names is on the map or the hedge" (seed: u16, mo
       }
     }
   )
+}
+
+test "the new cloth that's shown under the scissors is what the snip leaves" (
+  seed: u16,
+  moves: Moves,
+) {
+  set_time_limit(120s)
+
+  // With no rival, nothing happens between the snip and your next turn.
+  position = each_position(seed, moves, scatter_span: 9).board
+  board = Board.new(square => {
+    if position.at(square) is :cloth(:rival, _) { :pond } else { position.at(square) }
+  })
+
+  var picnic = Picnic.on(board), rng = random.new(seed)
+  for _ in 0..8 {
+    if picnic.app.phase is :over { return }
+    _ = picnic.press("\t".repeat(rng.below(4)) + "+".repeat(rng.below(3)))
+    in_strip = cloth_of(picnic.app.game.board, :you).filter(square => picnic.aim().has(square))
+    picnic.hold_scissors_over(rng.choice(in_strip) else panic("a strip has cloth"))
+    promised = picnic.map().marked("░░")
+    is_warned = picnic.screen().contains("the strip can't be unfolded")
+    _ = picnic.press("\r")
+    expect promised == if is_warned { Set<Square>() } else { picnic.map().marked("░░") }
+  }
 }
