@@ -32,6 +32,8 @@
 - An edge with no open meadow in front of it isn't offered. One that's partly blocked is, so that
   the player can see what to snip.
 - In a preview, cloth that would land anywhere off the map is marked on the hedge.
+- The scissors mark all that a snip would take out of the unfolding on show, and warn if it would
+  narrow the strip, or leave none of it to unfold.
 - A turn starts on the largest unfolding, or after a snip, on the strip that it was made for. That's
   the one on show under the scissors, which after a hint is the one that the hint means to unfold. If
   it has lost a corner or still lacks one, the turn starts on the narrowest edge that takes in its

@@ -230,3 +230,12 @@ pub fn nearest(board: Board, player: Player, wanted: Strip) -> Strip? {
   prove if is_on_offer { strips_behind(board, player, closest.edge).has(wanted) }
   strips_behind(board, player, closest.edge).last_where(strip => strip.depth <= wanted.depth)
 }
+
+// What would be left to unfold of the strip, if this square of it were snipped.
+pub fn left_after_snip(board: Board, player: Player, strip: Strip, hole: Square) -> Strip? {
+  require board.lifts(player, strip, hole)
+
+  var snipped = copy board
+  snipped.snip(player, hole) catch _ { panic("a strip only lifts the player's cloth") }
+  nearest(snipped, player, strip)
+}

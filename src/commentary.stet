@@ -89,7 +89,13 @@ pub fn advice(app: App) -> Str {
     }
     :aiming(_) if not app.can_undo() => "Yours is the red blanket. Press ? for the rules."
     :snipping(strip, hole) if app.game.board.lifts(:you, strip, hole) => {
-      "When this strip unfolds, the hole will be repeated at []."
+      match aim.left_after_snip(app.game.board, :you, strip, hole) {
+        none => "After this snip, the strip can't be unfolded."
+        some(rest) if Strip { ..rest, depth: strip.depth }.has(hole) => {
+          "When this strip unfolds, the hole will be repeated at []."
+        }
+        some(_) => "This cuts a corner off, so the strip will be narrower, and won't cover []."
+      }
     }
     :aiming(_) | :snipping(_, _) | :watching(_, _, _) => ""
     :over => "Neither of you can unfold any more, even by snipping."

@@ -88,6 +88,16 @@ fn mark_strip(edit marks: Map<Square, Tile>, board: Board, player: Player, strip
   }
 }
 
+// Marks all that the snip takes out of the unfolding. At a corner, that's the hole's whole lane.
+fn mark_snip(edit marks: Map<Square, Tile>, board: Board, strip: Strip, hole: Square) {
+  left = aim.left_after_snip(board, :you, strip, hole)
+  preview = aim.preview(board, :you, strip)
+  for square in preview.clear + preview.snags {
+    is_kept = square != hole and left is some(rest) and rest.has(square)
+    if not is_kept { marks[landing(strip, square)] = tile("[]", black, white) }
+  }
+}
+
 pub fn draw(edit frame: Frame, app: App) {
   claim never panics
 
@@ -96,7 +106,7 @@ pub fn draw(edit frame: Frame, app: App) {
   if app.phase is :aiming(_) { mark_reach(edit marks, board, app.choices()) }
   if app.strip_on_show() is some((player, strip)) { mark_strip(edit marks, board, player, strip) }
   if app.phase is :snipping(strip, hole) and board.lifts(:you, strip, hole) {
-    marks[landing(strip, hole)] = tile("[]", black, white)
+    mark_snip(edit marks, board, strip, hole)
   }
 
   if app.phase is :snipping(_, hole) | :watching(_, :snip(hole), _) {
