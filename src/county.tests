@@ -1,3 +1,5 @@
+import ./positions { all_squares }
+
 fn count_of(board: Board, ground: Ground) -> Int {
   var count = 0
   for y in 0..map_height {
@@ -35,3 +37,22 @@ test "each steeple stands in a parish of its own" (number: CountyNumber) {
     expect county.parish_at(parish.steeple.step(:east)) == parish.name
   }
 }
+
+// A pond is water that's joined side to side.
+fn ponds_on(board: Board) -> Int {
+  var seen = Set<Square>(), ponds = 0
+  for start in all_squares() {
+    if board.at(start) != :pond or seen.has(start) { continue }
+    ponds += 1
+    var unvisited: List<Square> = [start]
+    while unvisited.pop() is some(square) {
+      if board.at(square) != :pond or seen.has(square) { continue }
+      seen.add(square)
+      for direction in Direction.all { unvisited.push(square.step(direction)) }
+    }
+  }
+
+  ponds
+}
+
+test "county 2 has four ponds" { expect ponds_on(County.new(2).board) == 4 }
