@@ -56,3 +56,7 @@ fn ponds_on(board: Board) -> Int {
 }
 
 test "county 2 has four ponds" { expect ponds_on(County.new(2).board) == 4 }
+
+test "ponds never run together" (first: u32) {
+  for number in Int(first)..Int(first) + 10 { expect ponds_on(County.new(number).board) == 4 }
+}
