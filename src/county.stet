@@ -85,7 +85,10 @@ fn Survey.dig_pond(edit self) {
   @add_pair(middle, :pond)
   for direction in @rng.sample(Direction.all, 2) {
     bank = middle.step(direction)
-    if @is_outside_clearings(bank) { @add_pair(bank, :pond) }
+    joins_another =
+      Direction.all.any(side => { bank.step(side) != middle and @features.has(bank.step(side)) })
+
+    if @is_outside_clearings(bank) and not joins_another { @add_pair(bank, :pond) }
   }
 }
 
