@@ -80,6 +80,16 @@ test "the preview shows the strip and its mirror image, and Enter makes it cloth
   expect picnic.corner(6, 3) == ["████████████", `██/\████/\██`, "████████████"]
 }
 
+test "an unfolding isn't named after a parish that only its gap lies over" {
+  var picnic = Picnic.new(["a" + "~".repeat(24) + "a", "." + "~".repeat(24) + "."])
+  screen = picnic.press("\r")
+  expect [0, 25].any(x => {
+    screen.contains(
+      "You unfolded 2 squares over {picnic.app.county.parish_at(Square { x, y: 1 })}."
+    )
+  })
+}
+
 test "- and + change the depth, as far as there's cloth" {
   var picnic = Picnic.new(["aaa..."])
   expect picnic.press("---").contains("1 deep: covers 1 square.")
