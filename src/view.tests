@@ -528,3 +528,24 @@ test "the new cloth that's shown under the scissors is what the snip leaves" (
     expect promised == if is_warned { Set<Square>() } else { picnic.map().marked("░░") }
   }
 }
+
+test "an unfolding is reported by its size, and a parish that it lands in" (
+  seed: u16,
+  moves: Moves,
+) {
+  set_time_limit(120s)
+  board = each_position(seed, moves).board
+  if not board.has_room(:you) { return }
+  var app = Picnic.on(board, :sleepy, seed).app
+  for _ in app.choices() {
+    var after = copy app
+    after.unfold()
+    covered = squares_that_differ(board, after.game.board)
+    if covered.is_empty() { break }
+    expect covered.any(square => {
+      after.last_deeds.get(:you) == :unfolded(covered.size, app.county.parish_at(square))
+    })
+
+    app.step_through_edges(1)
+  }
+}
