@@ -70,6 +70,17 @@ pub fn does_what_it_previews(board: Board, player: Player, strip: Strip, square:
   snags.is_empty() and after.at(square) == board.at(if clear.has(source) { source } else { square })
 }
 
+// One of the squares that the unfolding covers, about halfway out.
+pub fn middle_of_new_cloth(board: Board, player: Player, strip: Strip) -> Square {
+  proved require board.refusal(player, strip) is none
+  claim result.is_on_map() and board.lifts(player, strip, strip.edge.reflect(result))
+
+  lifted = preview(board, player, strip).clear
+  prove lifted.has(strip.edge.behind(strip.edge.first, 0))
+  prove lifted.has(lifted[lifted.size / 2])
+  strip.edge.reflect(lifted[lifted.size / 2])
+}
+
 spec fn is_thinnest_first(strips: [Strip]) -> Bool {
   every later in 0..strips.size {
     every earlier in 0..later { strips[earlier].depth < strips[later].depth }

@@ -118,8 +118,8 @@ fn App.play(edit self, player: Player, move: Move) {
   }
 
   @last_deeds[player] = match move {
-    :unfold(Strip { edge, depth }) => {
-      middle = edge.ahead((edge.first + edge.last) / 2, depth / 2)
+    :unfold(strip) => {
+      middle = aim.middle_of_new_cloth(before.game.board, player, strip)
       :unfolded(@game.board.score(player) - score_before, @county.parish_at(middle))
     }
     :snip(hole) => :snipped(@county.parish_at(hole))
