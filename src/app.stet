@@ -61,6 +61,7 @@ spec fn suits(phase: Phase, position: Game) -> Bool {
 
 pub fn App.new(take county: County, skill: Skill) -> App {
   claim never panics
+  claim if result.game.board.has_room(:you) { result.game.turn == :you }
 
   game = Game.new(county.board)
   phase = opening_phase(game, skill, is_on_autopilot: false, intended: none)
@@ -105,9 +106,7 @@ fn App.play(edit self, player: Player, move: Move) {
   claim never panics
   claim succeeds == is_legal((old @game).board, player, move)
   claim if fails { identical(self, old self) }
-  claim if succeeds and move is :unfold(strip) {
-    is_unfolded(@game.board, (old @game).board, player, strip)
-  }
+  claim if succeeds { is_moved(@game.board, (old @game).board, player, move) }
 
   before = Snapshot { game: @game, last_deeds: @last_deeds, intended: @intended }
   score_before = @game.board.score(player)
@@ -141,6 +140,7 @@ fn App.cycle(edit self, choices: [Strip], steps: Steps) {
 
 pub fn App.step_through_edges(edit self, steps: Steps) {
   claim never panics
+  claim @game == old @game
 
   @cycle(@choices(), steps)
 }
@@ -148,6 +148,7 @@ pub fn App.step_through_edges(edit self, steps: Steps) {
 // Aims at the next edge that faces this way, if there is one.
 pub fn App.face(edit self, direction: Direction) {
   claim never panics
+  claim @game == old @game
 
   @cycle(@choices().filter(choice => choice.edge.facing == direction), 1)
 }
@@ -155,6 +156,7 @@ pub fn App.face(edit self, direction: Direction) {
 // Makes the strip deeper, or thinner if `steps` is negative, as far as there's cloth.
 pub fn App.deepen(edit self, steps: Steps) {
   claim never panics
+  claim @game == old @game
 
   :aiming(strip) = @phase else return
   strips = aim.strips_behind(@game.board, :you, strip.edge)
@@ -169,6 +171,16 @@ spec fn is_unfolded(after: Board, before: Board, player: Player, strip: Strip) -
       source = strip.edge.reflect(square)
       after.at(square)
         == before.at(if before.lifts(player, strip, source) { source } else { square })
+    }
+  }
+}
+
+// Whether `after` is `before` with this move made, and no other.
+spec fn is_moved(after: Board, before: Board, player: Player, move: Move) -> Bool {
+  match move {
+    :unfold(strip) => is_unfolded(after, before, player, strip)
+    :snip(hole) => every square: Square {
+      after.at(square) == if square == hole { :molehill } else { before.at(square) }
     }
   }
 }
@@ -196,6 +208,7 @@ pub fn App.unfold(edit self) {
 // The scissors start on the first square that's in the strip's way, or else in its middle.
 pub fn App.pick_up_scissors(edit self) {
   claim never panics
+  claim @game == old @game
 
   :aiming(strip) = @phase else return
   aim.Preview { clear, snags } = aim.preview(@game.board, :you, strip)
@@ -204,12 +217,14 @@ pub fn App.pick_up_scissors(edit self) {
 
 pub fn App.put_down_scissors(edit self) {
   claim never panics
+  claim @game == old @game
 
   if @phase is :snipping(strip, _) { @phase = :aiming(opening_aim(@game.board, strip)) }
 }
 
 pub fn App.move_scissors(edit self, direction: Direction) {
   claim never panics
+  claim @game == old @game
 
   :snipping(strip, square) = @phase else return
   if square.step(direction).is_on_map() { @phase = :snipping(strip, square.step(direction)) }
@@ -217,6 +232,15 @@ pub fn App.move_scissors(edit self, direction: Direction) {
 
 pub fn App.snip(edit self) {
   claim never panics
+
+  // The square that's cut is the one under the scissors. If it's refused, the turn goes on.
+  claim if old @phase is :snipping(_, hole) {
+    if (old @game).board.at(hole).is_cloth_of(:you) {
+      is_moved(@game.board, (old @game).board, :you, :snip(hole))
+    } else {
+      @game == old @game and @phase == old @phase
+    }
+  }
 
   :snipping(_, hole) = @phase else return
 
@@ -227,6 +251,7 @@ pub fn App.snip(edit self) {
 // Points at the move that the computer would make, without making it.
 pub fn App.hint(edit self) {
   claim never panics
+  claim @game == old @game
 
   :aiming(_) = @phase else return
   plan = computer_plan(@game.board, :you, @skill)
@@ -238,6 +263,7 @@ pub fn App.hint(edit self) {
 
 pub fn App.set_autopilot(edit self, is_on: Bool) {
   claim never panics
+  claim @game == old @game
 
   @is_on_autopilot = is_on
   if @game.turn == :you { @phase = opening_phase(@game, @skill, is_on, @intended) }
@@ -261,6 +287,11 @@ pub fn App.can_change_county(self) -> Bool { not @can_undo() or @phase is :over 
 // Moves the computer's turn along. An unfolding opens by a row at each beat.
 pub fn App.beat(edit self) {
   claim never panics
+
+  // The only move that the computer makes is the one that it has been showing.
+  claim @game == old @game
+    or (old @phase is :watching(player, move, _)
+      and is_moved(@game.board, (old @game).board, player, move))
 
   :watching(player, move, beats) = @phase else return
   opening = if move is :unfold(strip) { Int(strip.depth) } else { 1 }

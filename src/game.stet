@@ -30,6 +30,9 @@ fn next_turn(board: Board, due: Player) -> Player? {
 }
 
 pub fn Game.new(take board: Board, first: Player = :you) -> Game {
+  claim result.board == old board
+  claim if result.board.has_room(first) { result.turn == first }
+
   turn = next_turn(board, first)
   Game { board, turn }
 }
