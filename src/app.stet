@@ -91,8 +91,14 @@ fn computer_plan(board: Board, player: Player, rival_skill: Skill) -> Plan {
   plan
 }
 
+// If the user is aiming, and the strip that they snipped for is on offer, that's their aim.
+spec fn comes_back_to(phase: Phase, board: Board, intended: Strip?) -> Bool {
+  (:aiming(strip), some(wanted)) = (phase, intended) else return true
+  strip == wanted or not aim.can_aim_at(board, :you, wanted)
+}
+
 fn opening_phase(game: Game, skill: Skill, is_on_autopilot: Bool, intended: Strip?) -> Phase {
-  claim suits(result, game)
+  claim suits(result, game) and comes_back_to(result, game.board, intended)
 
   match game.turn {
     none => :over
@@ -107,6 +113,15 @@ fn App.play(edit self, player: Player, move: Move) {
   claim succeeds == is_legal((old @game).board, player, move)
   claim if fails { identical(self, old self) }
   claim if succeeds { is_moved(@game.board, (old @game).board, player, move) }
+
+  // Only the user's moves are kept for undo, and only they change what the next turn comes back to.
+  claim if player is :rival { @past == old @past and @intended == old @intended }
+  claim if succeeds and player is :you {
+    @past.size == (old @past).size + 1 and @past.last()?.game == old @game
+  }
+
+  claim if succeeds and old @phase is :snipping(strip, _) { @intended == strip }
+  claim if succeeds { comes_back_to(@phase, @game.board, @intended) }
 
   before = Snapshot { game: @game, last_deeds: @last_deeds, intended: @intended }
   score_before = @game.board.score(player)
@@ -274,6 +289,13 @@ pub fn App.can_undo(self) -> Bool { not @past.is_empty() }
 // Takes back the user's last move, and whatever the rival has done since.
 pub fn App.undo(edit self) {
   claim never panics
+  claim if (old @past).last() is some(kept) {
+    @game == kept.game
+      and @past.size == (old @past).size - 1
+      and comes_back_to(@phase, @game.board, kept.intended)
+  } else {
+    @game == old @game
+  }
 
   Snapshot { game, last_deeds, intended } = @past.pop() else return
   (@game, @last_deeds, @intended) = (game, last_deeds, intended)
