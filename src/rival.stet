@@ -51,9 +51,13 @@ fn walking_distances(board: Board, player: Player) -> List<Int?> {
 
   while queue.pop_front() is some((square, steps)) {
     invariant is_within_reach(queue.items(), distances) and are_short(distances)
+    decreases queue.size + distances.size - squares_reached(distances)
 
+    // A square only joins the queue when it's first reached.
+    spec backlog = queue.size - squares_reached(distances)
     for direction in Direction.all {
       invariant steps <= squares_reached(distances)
+      invariant queue.size - squares_reached(distances) == backlog
 
       next = square.step(direction)
       if board.at(next) is not :meadow { continue }
@@ -155,6 +159,7 @@ pub fn choose_plan(board: Board, player: Player, skill: Skill) -> Plan? {
   claim (result is not none) == board.has_room(player)
   claim if result is some(plan) { plan.is_sound(board, player) }
   claim never panics
+  claim terminates
 
   match skill {
     :sleepy if is_contested(board) => largest_plans(board, player).first()
