@@ -145,7 +145,11 @@ test "the rival shows its move, ignores keys meanwhile, and plays on once you're
 }
 
 test "the end of the game names the winner" {
-  (row, words) = each(("aaR", "The county is yours, by 2 to 1!"), ("aR", "It's a draw, at 1 each."))
+  (row, words) = each(
+    ("aaR", "The county is yours, by 2 to 1!"),
+    ("aR", "It's a draw, at 1 each."),
+    ("..^", "It's a draw, at 0 each."),
+  )
   var picnic = Picnic.new([row])
   expect picnic.screen().contains(words)
 }
@@ -315,6 +319,29 @@ test "whatever is pressed, the screen fits and Enter does what's previewed" (
 
     // Give the computer time for about one move.
     for _ in 0..12 { picnic.app.beat() }
+  }
+}
+
+test "the game fits any terminal that's large enough, and waits in any other" (
+  seed: u16,
+  moves: Moves,
+) {
+  set_time_limit(120s)
+  var picnic = Picnic.on(each_position(seed, moves, scatter_span: 9).board, :sleepy, seed)
+  var rng = random.new(seed)
+  for _ in 0..30 {
+    columns = [0, 1, 79, 80, 81, rng.below(300)][rng.below(6)]
+    rows = [0, 1, 23, 24, 25, rng.below(100)][rng.below(6)]
+    picnic.session.resize((columns, rows))
+    _ = picnic.screen()
+    before = copy picnic.app
+    picnic.session.advance(beat)
+    screen = picnic.press(some_keys[rng.below(some_keys.size)])
+    if columns >= 80 and rows >= 24 {
+      expect screen.contains("A Blanket Over the County") and not screen.contains("…")
+    } else {
+      expect picnic.app == before
+    }
   }
 }
 
