@@ -48,8 +48,12 @@ pub spec fn Edge.lane_of(self, square: Square) -> Int {
 }
 
 pub spec fn Edge.distance_behind(self, square: Square) -> Int {
-  hem = @behind(0, 0)
-  (hem.x - square.x) * @facing.dx + (hem.y - square.y) * @facing.dy
+  match @facing {
+    :north => square.y - @line
+    :east => @line - 1 - square.x
+    :south => @line - 1 - square.y
+    :west => square.x - @line
+  }
 }
 
 // The square's mirror image in the edge's line.
