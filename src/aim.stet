@@ -77,7 +77,6 @@ pub fn middle_of_new_cloth(board: Board, player: Player, strip: Strip) -> Square
 
   lifted = preview(board, player, strip).clear
   prove lifted.has(strip.edge.behind(strip.edge.first, 0))
-  prove lifted.has(lifted[lifted.size / 2])
   strip.edge.reflect(lifted[lifted.size / 2])
 }
 
