@@ -7,6 +7,9 @@
 - **How many snips is "even after snipping"?** Any number. So a player is in the game for as long as
   their cloth touches open meadow. Two passes couldn't end the game under that rule, so there's no
   passing, and the last pockets of meadow can cost more squares to snip than they win.
+- **Must a player snip?** The spec says "may". With no passing, a player whose every unfolding is
+  refused has to, so a lead of one can become a draw by two forced snips that win one square. The
+  alternative is to let a player retire, but then a game could end while they could still unfold.
 - **What are "a straight edge" and "the chosen strip"?** An edge runs from one corner of the blanket
   to another on the same line, and may bridge notches. The strip is as wide as the edge, and the
   player chooses how deep it is.
@@ -30,7 +33,7 @@
   edge. A snip may cut a blanket in two, or take its last square.
 - A player who can't unfold any more, even by snipping, is skipped for the rest of the game.
 - An edge with no open meadow in front of it isn't offered. One that's partly blocked is, so that
-  the player can see what to snip.
+  the player can see what to snip, unless it cuts across the middle of their own blanket.
 - In a preview, cloth that would land anywhere off the map is marked on the hedge.
 - The scissors mark all that a snip would take out of the unfolding on show, and warn if it would
   narrow the strip, or leave none of it to unfold.
@@ -40,4 +43,6 @@
   hem. If none of its hem faces open meadow any more, the turn starts on the largest unfolding.
 - A turn that you come back to, by undo or by taking over from the computer, starts as it first did.
   If the computer made your last move, even a snip, that's on the largest unfolding.
-- The rival always makes the same move in the same position. Games aren't saved.
+- The rival always makes the same move in the same position.
+- Games aren't saved, and `q` quits without asking. While the rules are open, it only closes them.
+- While the terminal is too small, the game waits.

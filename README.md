@@ -59,12 +59,18 @@ covers scores 1. It pays to fence off meadow first, and to fill it later.
 - The squares that a preview lists are exactly those that the unfolding covers, and it lists a snag
   exactly when the unfolding is refused. The strip that's unfolded is the one that you aimed at.
 - However ragged the blankets, a player whose turn it is has an edge to aim at, and the computer has
-  a plan for them that can be carried out. The move that it shows is legal.
+  a plan for them that can be carried out. It always finishes thinking. The move that it shows is
+  legal, and it makes no other.
+- The square that's snipped is the one under the scissors. Aiming, moving the scissors and asking for
+  a hint never change the game. You go first.
+- Each of your moves keeps the position before it, and undo brings back the last one that was kept.
+- A snip remembers the strip that it was for, and the rival's moves don't forget it. If that strip is
+  on offer when your turn comes, the turn starts on it.
 - In any position, nothing panics in aiming, unfolding, snipping, a hint, undo or the computer's
   turn, or in drawing the map and wording the lines under it.
 
 The proofs take what counts as an edge as given, and stop short of the keys and of what appears on
-the screen. The one about your aim also assumes that `Edge.behind`, a line of arithmetic, returns.
+the screen.
 
 ## What's only tested
 Random positions are of three kinds: games made from the computer's plans, games with snips anywhere,
@@ -73,12 +79,15 @@ and maps of scattered scraps.
   board, in random positions and on every blanket that fits in three by three.
 - That the keys reach every unfolding that the model finds, and that each preview is drawn on the
   right squares and in the right colors. The map is read back from the screen.
-- That the turn after a snip starts on the strip that it was for, and other turns on the largest
-  unfolding.
-- That a county can always be laid out, and that both players get the same ground. That it has
-  parishes, with their steeples on the map, is also checked each time that one is made.
-- That the computer finishes thinking, and that each skill beats the one below it on a few maps.
-- What undo restores, the rest of the screen and the keys, and the terminal. Neither the screen's
+- That the preview under the scissors is what the snip leaves, that each mark that the advice names
+  is on the screen, and that a move is reported by its size and its parish.
+- Where a turn starts if a snip's strip has lost a corner or lacks one, that other turns start on the
+  largest unfolding, and that a turn that you come back to looks as it first did.
+- That a county can always be laid out, with four ponds, and that both players get the same ground.
+  That it has parishes, with their steeples on the map, is also checked each time that one is made.
+- That the computer goes on to make its move, and that each skill beats the one below it on a few
+  maps.
+- The rest of the screen at any size, the keys at any speed, and the terminal. Neither the screen's
   layout nor the terminal code is proved free of panics.
 
 ## The code
