@@ -249,9 +249,11 @@ pub fn App.snip(edit self) {
   claim never panics
 
   // The square that's cut is the one under the scissors. If it's refused, the turn goes on.
-  claim if old @phase is :snipping(_, hole) {
+  claim if old @phase is :snipping(strip, hole) {
     if (old @game).board.at(hole).is_cloth_of(:you) {
       is_moved(@game.board, (old @game).board, :you, :snip(hole))
+        and @intended == strip
+        and comes_back_to(@phase, @game.board, strip)
     } else {
       @game == old @game and @phase == old @phase
     }
@@ -314,6 +316,9 @@ pub fn App.beat(edit self) {
   claim @game == old @game
     or (old @phase is :watching(player, move, _)
       and is_moved(@game.board, (old @game).board, player, move))
+  claim if old @phase is :watching(:rival, _, _) {
+    @intended == old @intended and comes_back_to(@phase, @game.board, @intended)
+  }
 
   :watching(player, move, beats) = @phase else return
   opening = if move is :unfold(strip) { Int(strip.depth) } else { 1 }
