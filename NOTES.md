@@ -1,19 +1,5 @@
 # Notes
 
-## Open questions about the spec
-- **May a snipped hole be covered again?** If so, a player could snip and refill one square for
-  ever, and the game would never end. So a molehill comes up in each snipped square, and is an
-  obstacle from then on. The holes that unfoldings repeat are plain meadow, which anyone may cover.
-- **How many snips is "even after snipping"?** Any number. So a player is in the game for as long as
-  their cloth touches open meadow. Two passes couldn't end the game under that rule, so there's no
-  passing, and the last pockets of meadow can cost more squares to snip than they win.
-- **Must a player snip?** The spec says "may". With no passing, a player whose every unfolding is
-  refused has to, so a lead of one can become a draw by two forced snips that win one square. The
-  alternative is to let a player retire, but then a game could end while they could still unfold.
-- **What are "a straight edge" and "the chosen strip"?** An edge runs from one corner of the blanket
-  to another on the same line, and may bridge notches. The strip is as wide as the edge, and the
-  player chooses how deep it is.
-
 ## Rules that must always hold
 1. My new cloth is an exact mirror image of the strip that I chose, holes and all.
 2. Nobody's cloth ever lands on a steeple, a pond, a molehill or other cloth, or off the map.
@@ -24,8 +10,18 @@
    first. And every game does end.
 6. Whoever covers the most meadow wins.
 7. I can preview every unfolding that's open to me, and what I see is what I get.
+8. No keys quit a game that's under way, except `y` in answer to the question, and Ctrl-C.
+9. Asking to quit and then playing on changes nothing: not the map, whose turn it is, my aim, or what
+   undo brings back.
 
 ## Other rules
+- A molehill comes up where you snip, and that square is lost for good. The holes that unfoldings
+  repeat are plain meadow, which anyone may cover.
+- "Even after snipping" means any number of snips. So a player is in the game for as long as their
+  cloth touches open meadow.
+- There's no passing or retiring, so a snip can be forced, even at a loss.
+- An edge runs from one corner of the blanket to another on the same line, and may bridge notches.
+  The strip is as wide as the edge, and the player chooses how deep it is.
 - The map is 26 by 16, with eight steeples and four ponds, and looks the same upside down. Each
   blanket starts as eight squares. All other ground is meadow.
 - Parishes only give names to the places where moves are made. They don't affect the score.
@@ -44,5 +40,14 @@
 - A turn that you come back to, by undo or by taking over from the computer, starts as it first did.
   If the computer made your last move, even a snip, that's on the largest unfolding.
 - The rival always makes the same move in the same position.
-- Games aren't saved, and `q` quits without asking. While the rules are open, it only closes them.
-- While the terminal is too small, the game waits.
+- Games aren't saved. A game is under way from your first move, even one that the computer made for
+  you, until it's over or you undo back to the start. In a game under way, `q` shows "Quit this
+  game? Press y to quit, or n to play on." Otherwise it quits at once.
+- While that question is open, the game waits. `y` quits with status 0, `n` or Esc only closes it,
+  and other keys do nothing. Ctrl-C and signals stop the program at once.
+- While the rules are on show, `q` only closes them.
+- While the terminal is too small, the game waits. `q` follows the same rules, and the question takes
+  the place of the notice about the size. Resizing doesn't close it.
+- Rules that a small terminal hides aren't on show, so `q` asks or quits there too. If the terminal
+  then grows, they stay hidden until the question is closed.
+- No piece of a word shows beside the rules or the question.
