@@ -83,19 +83,21 @@ fn snipping_keys(edit app: App) {
   if is_any_pressed([:escape, :char('s')]) { app.put_down_scissors() }
 }
 
+// A box that's as wide as the playing screen, so that no piece of a word shows beside it.
+fn wide_dialog(name: Str, title: Str, children: fn()) {
+  ui.dialog(name, title, width: :fixed(screen_columns), () => {
+    ui.column(gap: 1, padding: (1, 0), children)
+  })
+}
+
 fn rules_dialog(edit app: App) {
-  ui.dialog(
-    "rules",
-    "How to play",
-    width: :fixed(74),
-    () => ui.column(gap: 1, padding: (1, 0), () => {
-      for paragraph in commentary.rules { ui.text(paragraph) }
-      ui.label("Press Esc to go back.", style: dim)
-      if is_any_pressed([:escape, :enter, :char(' '), :char('?'), :char('q')]) {
-        app.is_reading_rules = false
-      }
-    }),
-  )
+  wide_dialog("rules", "How to play", () => {
+    for paragraph in commentary.rules { ui.text(paragraph) }
+    ui.label("Press Esc to go back.", style: dim)
+    if is_any_pressed([:escape, :enter, :char(' '), :char('?'), :char('q')]) {
+      app.is_reading_rules = false
+    }
+  })
 }
 
 fn playing_screen(app: App) {

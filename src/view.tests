@@ -275,6 +275,37 @@ test "? shows all of the rules, and the key that closes them doesn't move" {
   expect picnic.press(each("\x1b", "\r", "?")) == before
 }
 
+// County 11 with the keen rival, after Enter and the reply.
+fn Picnic.on_second_turn() -> Picnic {
+  var picnic = Picnic.on(County.new(11).board, number: 11)
+  _ = picnic.press("\r")
+  _ = picnic.wait()
+  picnic
+}
+
+// All that's drawn to the left and right of the box that's on the screen.
+fn beside_box(screen: Str) -> Text {
+  lines = screen.lines()
+  top = lines.find_where(line => line.contains("╭")) else panic("there's no box in {screen}")
+  bottom = lines.find_last_where(line => line.contains("╯")) else panic("the box is cut off")
+  lid = lines[top].char_list()
+  (some(first), some(last)) = (lid.find('╭'), lid.find('╮')) else panic("the box is cut off")
+  var beside = ""
+  for line in lines[top..=bottom] {
+    for column, char in line.char_list() {
+      if char != ' ' and not first <= column <= last { beside.push_char(char) }
+    }
+  }
+
+  beside
+}
+
+test "nothing shows beside the rules" {
+  var picnic = Picnic.on_second_turn()
+  picnic.session.resize((each(80, 81, 82, 133), each(24, 25, 50)))
+  expect beside_box(picnic.press("?")) == ""
+}
+
 const some_keys: List<Text> = [
   up,
   down,
