@@ -40,7 +40,8 @@ covers scores 1. It pays to fence off meadow first, and to fill it later.
 | `f` | Let the computer finish your side. Esc takes it back |
 | `u` | Undo your last move and the reply |
 | `n` | Change county, before your first move or after the end |
-| `?` `q` | Show the rules, and quit |
+| `?` | Show the rules |
+| `q` | Quit. Games aren't saved, so during one it asks first: `y` quits, and `n` or Esc plays on |
 
 ## What's proved
 - New cloth is an exact mirror image of your cloth in the strip, and nothing else changes.

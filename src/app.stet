@@ -42,6 +42,7 @@ pub type App {
   // Whether the computer is playing the user's side too.
   pub readonly is_on_autopilot: Bool = false,
   pub is_reading_rules: Bool = false,
+  pub is_confirming_quit: Bool = false,
   // If the user's last move was a snip, the strip that it was for. Their next turn starts there.
   intended: Strip? = none,
   past: List<Snapshot> = [],
@@ -306,7 +307,9 @@ pub fn App.undo(edit self) {
 }
 
 // A stray key mustn't throw away a game that's under way.
-pub fn App.can_change_county(self) -> Bool { not @can_undo() or @phase is :over }
+pub fn App.is_under_way(self) -> Bool { @can_undo() and @phase is not :over }
+
+pub fn App.can_change_county(self) -> Bool { not @is_under_way() }
 
 // Moves the computer's turn along. An unfolding opens by a row at each beat.
 pub fn App.beat(edit self) {

@@ -39,6 +39,42 @@ test "the terminal is put back after SIGTERM" {
   expect Terminal.mode is :normal and Signals.exit_signal == :term
 }
 
+test "y quits a game that's under way, and the terminal is put back" {
+  run_as_written()
+  Env.arguments = ["--county", "11"]
+  Stdin.after(1s, "\rq")
+  Stdin.after(11s, "y")
+  expect main() == 0 and Terminal.mode is :normal
+  screen = last_screen(Stdout.out)
+  expect screen.contains("Quit this game?") and screen.contains("Rival    8")
+}
+
+fn resize_after(time: Duration, columns: Int, rows: Int) {
+  Terminal.after(time, columns, rows)
+  Signals.after(time, :winch)
+}
+
+test "Ctrl-C stops the program with the question open, after a resize" {
+  run_as_written()
+  Env.arguments = ["--county", "11"]
+  Stdin.after(1s, "\r")
+  resize_after(5s, 60, 20)
+  Stdin.after(6s, "q")
+  resize_after(7s, 80, 24)
+  Stdin.after(8s, "\x03")
+  expect main() == 130 and last_screen(Stdout.out).contains("│  Quit this game?")
+}
+
+test "a signal stops the program with the question open" {
+  run_as_written()
+  Env.arguments = ["--county", "11"]
+  Stdin.after(1s, "\rq")
+  Signals.after(2s, :term)
+  _ = main()
+  expect Terminal.mode is :normal and Signals.exit_signal == :term
+  expect last_screen(Stdout.out).contains("Quit this game?")
+}
+
 test "it says so if there's no terminal" {
   Terminal.attached = false
   expect main() == 1 and Log.lines.any(line => line.contains("can't use the terminal"))
@@ -55,7 +91,7 @@ test "--rival chooses the rival, who answers a move" {
   run_as_written()
   Env.arguments = ["--county", "42", "--rival", "cunning"]
   Stdin.after(1s, "\r")
-  Stdin.after(5s, "q")
+  Stdin.after(5s, "qy")
   expect main() == 0 and Stdout.out.contains("cunning rival")
   expect last_screen(Stdout.out).contains("Your rival unfolded")
 }
@@ -71,7 +107,7 @@ test "Esc puts the scissors down, even with an arrow right behind it" {
   Stdin.after(1s, "s")
   Stdin.after(2s, "\x1b\x1b[B")
   Stdin.after(3s, "\r")
-  Stdin.after(4s, "q")
+  Stdin.after(4s, "qy")
   expect main() == 0 and last_screen(Stdout.out).contains("You unfolded 8 squares")
 }
 

@@ -21,15 +21,33 @@ const dim = Style { dim: true }
 pub fn show(edit app: App) {
   ui.with_size((columns, rows) => {
     if columns < screen_columns or rows < screen_rows {
-      ui.text("The county needs a terminal of {screen_columns} by {screen_rows}. Press q to quit.")
+      if app.is_confirming_quit { quit_question(edit app) } else { size_notice() }
     } else {
       margins = ((columns - screen_columns) / 2, (rows - screen_rows) / 2)
       ui.column(padding: margins, () => playing_screen(app))
-      if app.is_reading_rules { rules_dialog(edit app) } else { handle_turn(edit app) }
+      if app.is_confirming_quit {
+        wide_dialog("quit", "Quit", () => quit_question(edit app))
+      } else if app.is_reading_rules {
+        rules_dialog(edit app)
+      } else {
+        handle_turn(edit app)
+      }
     }
   })
 
-  if ui.is_pressed(:char('q')) { ui.quit() }
+  if not app.is_confirming_quit and ui.is_pressed(:char('q')) {
+    if app.is_under_way() { app.is_confirming_quit = true } else { ui.quit() }
+  }
+}
+
+fn size_notice() {
+  ui.text("The county needs a terminal of {screen_columns} by {screen_rows}. Press q to quit.")
+}
+
+fn quit_question(edit app: App) {
+  ui.text("Quit this game? Press y to quit, or n to play on.")
+  if ui.is_pressed(:char('y')) { ui.quit() }
+  if is_any_pressed([:char('n'), :escape]) { app.is_confirming_quit = false }
 }
 
 table arrow_key(direction: Direction) -> Key {

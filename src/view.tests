@@ -300,10 +300,113 @@ fn beside_box(screen: Str) -> Text {
   beside
 }
 
-test "nothing shows beside the rules" {
+test "nothing shows beside the rules, or the question" {
   var picnic = Picnic.on_second_turn()
   picnic.session.resize((each(80, 81, 82, 133), each(24, 25, 50)))
-  expect beside_box(picnic.press("?")) == ""
+  expect beside_box(picnic.press(each("?", "q"))) == ""
+}
+
+const question = "Quit this game? Press y to quit, or n to play on."
+
+test "q quits at once before your first move, after undoing it, and after the end" {
+  var picnic = Picnic.new(["a..."])
+  _ = picnic.press(each("", "s", "f", "\ru", "\r\r"))
+  picnic.session.resize(each((80, 24), (60, 20)))
+  expect not picnic.press("q").contains(question) and picnic.session.has_quit()
+}
+
+test "q asks after an unfolding, after a snip, and after undoing the game's last move" {
+  var picnic = Picnic.new(["aa......"])
+  expect picnic.press(each("\r", "s\r", "\r\ru") + "q").contains(question)
+  expect not picnic.session.has_quit()
+}
+
+test "q asks after a first move that the computer made for you" {
+  var picnic = Picnic.new(["a..."])
+  _ = picnic.press("f")
+  while picnic.app.game.board.score(:you) == 1 { picnic.app.beat() }
+  expect picnic.press("q").contains(question) and not picnic.session.has_quit()
+}
+
+test "the question ignores other keys, n closes it, and y quits only while it's open" {
+  var picnic = Picnic.on_second_turn()
+  before = picnic.screen()
+  asking = picnic.press("q")
+  expect asking.contains(question)
+  for key in ["q", "\r", " ", "\t", "u", "?"] { expect picnic.press(key) == asking }
+  expect picnic.press("n") == before
+  expect picnic.press("y") == before and not picnic.session.has_quit()
+  _ = picnic.press("qy")
+  expect picnic.session.has_quit()
+}
+
+test "Esc closes the question, and leaves the scissors where they were" {
+  var picnic = Picnic.on_second_turn()
+  before = picnic.press("s" + up)
+  expect before.contains("8<") and picnic.press("q").contains(question)
+  expect picnic.press("\x1b") == before
+}
+
+test "the rival waits for the answer, and then moves" {
+  var picnic = Picnic.on(County.new(11).board)
+  before = picnic.press("\r")
+  _ = picnic.press("q")
+  for _ in 0..100 {
+    picnic.session.advance(100ms)
+    expect picnic.screen().contains(question)
+  }
+
+  expect picnic.press("n") == before
+  expect before.contains("You     16") and before.contains("Rival    8")
+  after = picnic.wait()
+  expect after.contains("You     16") and after.contains("Rival   14")
+  expect after.contains("Edge 1 of 3 facing east, 3 deep: covers 12 squares.")
+}
+
+test "Esc closes the question, and the computer goes on playing your side" {
+  var picnic = Picnic.on_second_turn()
+  expect picnic.press("fq").contains(question)
+  expect picnic.press("\x1b").contains("The computer is playing your side")
+  expect picnic.wait().contains("Neither of you can unfold")
+  _ = picnic.press("q")
+  expect picnic.session.has_quit()
+}
+
+test "in a small terminal the question replaces the notice, and resizing doesn't close it" {
+  var picnic = Picnic.on_second_turn()
+  picnic.session.resize((60, 20))
+  notice = picnic.screen()
+  expect picnic.press("q").trim() == question
+  picnic.session.resize((80, 24))
+  expect picnic.screen().contains(question)
+  picnic.session.resize((60, 20))
+  expect picnic.press("q\r").trim() == question
+  expect picnic.press(each("n", "\x1b")) == notice and not picnic.session.has_quit()
+}
+
+test "q and y quit, however small the terminal is" {
+  var picnic = Picnic.on_second_turn()
+  picnic.session.resize(each((60, 20), (1, 1), (0, 0)))
+  _ = picnic.press("q")
+  expect not picnic.session.has_quit()
+  _ = picnic.press("y")
+  expect picnic.session.has_quit()
+}
+
+test "q only closes the rules, and a second q asks" {
+  var picnic = Picnic.on_second_turn()
+  before = picnic.screen()
+  expect picnic.press("?q") == before and picnic.press("q").contains(question)
+}
+
+test "q asks if a small terminal hides the rules, and they come back after the question" {
+  var picnic = Picnic.on_second_turn()
+  rules = picnic.press("?")
+  picnic.session.resize((60, 20))
+  expect picnic.press("q").contains(question)
+  picnic.session.resize((80, 24))
+  expect picnic.press("q").contains(question) and not picnic.screen().contains("How to play")
+  expect picnic.press("\x1b") == rules and not picnic.session.has_quit()
 }
 
 const some_keys: List<Text> = [
