@@ -132,3 +132,17 @@ test "keys do the same however fast they arrive" {
   keys = [each("\t", "s", "?"), each_idle_key(), each_idle_key()]
   expect screen_after(keys, gap: 1ms) == screen_after(keys, gap: 1s)
 }
+
+test "keys that arrive together with q go to the question, and then to the game" {
+  run_as_written()
+  (keys, expected) = each(
+    ("\rq\r \tuq", "Quit this game?"),
+    ("\r?qq", "Quit this game?"),
+    ("\rqnny", "Edge 1 of 3 facing east, 3 deep: covers 12 squares."),
+    ("\rq\x1byu", "Yours is the red blanket."),
+  )
+  Env.arguments = ["--county", "11"]
+  Stdin.after(1s, keys)
+  Stdin.after(10s, "\x03")
+  expect main() == 130 and last_screen(Stdout.out).contains(expected)
+}

@@ -479,6 +479,75 @@ test "the game fits any terminal that's large enough, and waits in any other" (
   }
 }
 
+// The keys that play the game, and all of ASCII but Ctrl-C, which the event loop takes.
+fn all_keys() -> List<Text> {
+  var keys = copy some_keys
+  for code in 0..128 {
+    if code != 3 { keys.push_unique("{Char(u8(code))}") }
+  }
+
+  keys
+}
+
+test "no key but y, n and Esc does anything to the question" {
+  set_time_limit(120s)
+  var picnic = Picnic.on_second_turn()
+  _ = picnic.press(each("", "s", "\r", "f", "?"))
+  picnic.session.resize((60, 20))
+  _ = picnic.press("q")
+  picnic.session.resize(each((80, 24), (60, 20)))
+  (asking, before) = (picnic.screen(), copy picnic.app)
+  expect asking.contains(question)
+  for key in all_keys() {
+    if key is "y" | "n" | "\x1b" { continue }
+    picnic.session.advance(beat)
+    expect picnic.press(key) == asking and picnic.app == before and not picnic.session.has_quit()
+  }
+}
+
+test "no one key quits a game that's under way, even if it's held down" {
+  set_time_limit(120s)
+  var start = Picnic.new(["a.......", "~~~~~~~~", "R......."])
+  _ = start.press("\r")
+  start.skip_waiting()
+  _ = start.press(each("", "s", "\r", "f", "?"))
+  size = each((80, 24), (60, 20))
+  for key in all_keys() {
+    var picnic = Picnic { app: start.app, session: ui.Session.new(size) }
+    _ = picnic.press(key.repeat(3))
+    expect not picnic.session.has_quit()
+  }
+}
+
+test "a game goes just the same if you keep asking to quit, and playing on" (
+  seed: u16,
+  moves: Moves,
+) {
+  set_time_limit(120s)
+  board = each_position(seed, moves, scatter_span: 9).board
+  var steady = Picnic.on(board, :sleepy, seed), wavering = Picnic.on(board, :sleepy, seed)
+  var rng = random.new(seed)
+
+  // Between games, n would give each of them a different county.
+  keys = some_keys.filter(key => key != "n")
+  for _ in 0..30 {
+    if wavering.app.is_under_way() and not wavering.app.is_reading_rules {
+      expect wavering.press("q").contains(question)
+      wavering.session.advance(10s)
+      expect beside_box(wavering.screen()) == ""
+      _ = wavering.press(if rng.chance(0.5) { "n" } else { "\x1b" })
+    }
+
+    key = keys[rng.below(keys.size)]
+    expect wavering.press(key) == steady.press(key)
+    expect wavering.app == steady.app and not wavering.session.has_quit()
+    for _ in 0..rng.below(12) {
+      steady.app.beat()
+      wavering.app.beat()
+    }
+  }
+}
+
 fn Picnic.hold_scissors_over(edit self, hole: Square) {
   _ = @press("s")
   :snipping(_, start) = @app.phase else panic("s picks up the scissors")

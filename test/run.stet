@@ -1,5 +1,5 @@
 // Types into the built program, PROGRAM, on a terminal of its own, and checks what it draws.
-// It unfolds once, and then has the computer play the whole game out.
+// It unfolds once, asks to quit but plays on, and then has the computer play the whole game out.
 import exec
 import net
 import settings
@@ -31,7 +31,9 @@ fn main() {
   terminal.add("\r".bytes)
   wait_for(terminal, edit screen, "You unfolded")
   wait_for(terminal, edit screen, "finish for me")
-  terminal.add("f".bytes)
+  terminal.add("q".bytes)
+  wait_for(terminal, edit screen, "Quit this game?")
+  terminal.add("nf".bytes)
   wait_for(terminal, edit screen, "Neither of you can unfold")
   terminal.add("q".bytes)
 
