@@ -307,9 +307,18 @@ pub fn App.undo(edit self) {
 }
 
 // A stray key mustn't throw away a game that's under way.
-pub fn App.is_under_way(self) -> Bool { @can_undo() and @phase is not :over }
+pub fn App.is_under_way(self) -> Bool {
+  claim result == (@past.size > 0 and (@game.board.has_room(:you) or @game.board.has_room(:rival)))
+
+  @can_undo() and @phase is not :over
+}
 
 pub fn App.can_change_county(self) -> Bool { not @is_under_way() }
+
+// Whether the two differ in nothing but whether the user is being asked about quitting.
+pub spec fn App.is_same_but_for_question(self, other: App) -> Bool {
+  identical(self, App { ..other, is_confirming_quit: @is_confirming_quit })
+}
 
 // Moves the computer's turn along. An unfolding opens by a row at each beat.
 pub fn App.beat(edit self) {

@@ -19,6 +19,27 @@ const dim = Style { dim: true }
 // This runs again after every key or timer, so change the state only inside a handler, such as
 // `if ui.is_pressed(…)` or `if ui.every(…)`.
 pub fn show(edit app: App) {
+  // Only y quits a game that's under way, and only once q has opened the question.
+  claim before ui.quit() {
+    if (old app).is_under_way() {
+      ui.is_pressed(:char('y'), _, _) returned true
+        and ((old app).is_confirming_quit or ui.is_pressed(:char('q'), _, _) returned true)
+    }
+  }
+
+  claim if app.is_confirming_quit and not (old app).is_confirming_quit {
+    (old app).is_under_way() and ui.is_pressed(:char('q'), _, _) returned true
+  }
+
+  // Nothing else changes as the question opens, while it's open, or as it closes.
+  claim if app.is_confirming_quit or (old app).is_confirming_quit {
+    app.is_same_but_for_question(old app)
+  }
+
+  if not app.is_confirming_quit and ui.is_pressed(:char('q')) {
+    if app.is_under_way() { app.is_confirming_quit = true } else { ui.quit() }
+  }
+
   ui.with_size((columns, rows) => {
     if columns < screen_columns or rows < screen_rows {
       if app.is_confirming_quit { quit_question(edit app) } else { size_notice() }
@@ -34,10 +55,6 @@ pub fn show(edit app: App) {
       }
     }
   })
-
-  if not app.is_confirming_quit and ui.is_pressed(:char('q')) {
-    if app.is_under_way() { app.is_confirming_quit = true } else { ui.quit() }
-  }
 }
 
 fn size_notice() {
