@@ -399,6 +399,14 @@ test "q only closes the rules, and a second q asks" {
   expect picnic.press("?q") == before and picnic.press("q").contains(question)
 }
 
+test "q only closes the rules before your first move too, and a second q quits" {
+  var picnic = Picnic.on_second_turn()
+  before = picnic.press("u")
+  expect picnic.press("?q") == before and not picnic.session.has_quit()
+  _ = picnic.press("q")
+  expect picnic.session.has_quit()
+}
+
 test "q asks if a small terminal hides the rules, and they come back after the question" {
   var picnic = Picnic.on_second_turn()
   rules = picnic.press("?")
