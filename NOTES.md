@@ -44,7 +44,7 @@
   you, until it's over or you undo back to the start. In a game under way, `q` shows "Quit this
   game? Press y to quit, or n to play on." Otherwise it quits at once.
 - While that question is open, the game waits. `y` quits with status 0, `n` or Esc only closes it,
-  and other keys do nothing. Ctrl-C and signals stop the program at once.
+  and other keys do nothing. Ctrl-C and signals stop the program at once, and Ctrl-Z suspends it.
 - While the rules are on show, `q` only closes them.
 - While the terminal is too small, the game waits. `q` follows the same rules, and the question takes
   the place of the notice about the size. Resizing doesn't close it.

@@ -67,11 +67,15 @@ covers scores 1. It pays to fence off meadow first, and to fill it later.
 - Each of your moves keeps the position before it, and undo brings back the last one that was kept.
 - A snip remembers the strip that it was for, and the rival's moves don't forget it. If that strip is
   on offer when your turn comes, the turn starts on it.
+- Of the game's own keys, only `y` quits a game that's under way, and only once `q` has opened the
+  question. A game is under way exactly when you have a move to undo, and it isn't over.
+- Nothing else changes as that question opens, while it's open or as it closes: not the map, the
+  turn, your aim, the scissors, who's playing your side, or what undo brings back.
 - In any position, nothing panics in aiming, unfolding, snipping, a hint, undo or the computer's
   turn, or in drawing the map and wording the lines under it.
 
-The proofs take what counts as an edge as given, and stop short of the keys and of what appears on
-the screen.
+The proofs take what counts as an edge as given, and stop short of what appears on the screen, and
+of the keys apart from quitting.
 
 ## What's only tested
 Random positions are of three kinds: games made from the computer's plans, games with snips anywhere,
@@ -88,6 +92,9 @@ and maps of scattered scraps.
   That it has parishes, with their steeples on the map, is also checked each time that one is made.
 - That the computer goes on to make its move, and that each skill beats the one below it on a few
   maps.
+- That `q` does ask or quit, that `y`, `n` and Esc do answer, and that resizing leaves the question
+  open. That Ctrl-C and signals still stop the program, and that nothing shows beside the question or
+  the rules.
 - The rest of the screen at any size, the keys at any speed, and the terminal. Neither the screen's
   layout nor the terminal code is proved free of panics.
 
