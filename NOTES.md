@@ -13,6 +13,10 @@
 8. No keys quit a game that's under way, except `y` in answer to the question, and Ctrl-C.
 9. Asking to quit and then playing on changes nothing: not the map, whose turn it is, my aim, or what
    undo brings back.
+10. A plan snips only the squares that its preview marked. Unless I stop it or the rival spoils it, it
+    covers exactly the squares shown, with the gain and in the turns stated.
+11. A plan never makes another move once it can't be finished as shown.
+12. Whenever it's my turn there's a plan to look at, and looking changes nothing in the game.
 
 ## Other rules
 - A molehill comes up where you snip, and that square is lost for good. The holes that unfoldings
@@ -37,8 +41,27 @@
   the one on show under the scissors, which after a hint is the one that the hint means to unfold. If
   it has lost a corner or still lacks one, the turn starts on the narrowest edge that takes in its
   hem. If none of its hem faces open meadow any more, the turn starts on the largest unfolding.
+- A turn that would start on the largest unfolding starts on the best plan, if no unfolding fits.
 - A turn that you come back to, by undo or by taking over from the computer, starts as it first did.
-  If the computer made your last move, even a snip, that's on the largest unfolding.
+  If the computer made your last move, even a snip, it starts as it would after an unfolding.
+- A plan is a stretch and a depth. A stretch goes from the start of a run of hem that faces open
+  meadow to the end of that run or a later one, and can't cross the middle of the blanket. A depth is
+  offered only if its farthest row would cover something. There's no limit on snips.
+- A plan gains what it covers, less its snips. The best gains most for each turn. Those that gain
+  nothing come last, the smallest loss first. Ties go to fewer turns, and then in a fixed order.
+- A stretch is numbered by its best depth, among those facing any way, and keeps that number at
+  other depths.
+- Leaving the plans brings back your aim as it was. If the turn started on a plan, that's the largest
+  unfolding, or the first edge if none fits.
+- A plan's snips go nearest the edge first, and then in reading order, even in a hinted plan.
+- If the rival covers a square that a running plan would cover, the plan stops, and its snips stay
+  made. Your next turn, if you have one, starts on the best plan. "Your rival spoiled your plan."
+  shows for as long as you're choosing that move, and again if you come back to that turn.
+- Esc stops a plan, even while its next move is on show. The turn starts as if you'd made its snips
+  by hand, for its strip, whatever the rival then covers.
+- `u` takes back all of a plan's moves and their replies at once. Before a plan's first move, `u` or
+  Esc only calls it off, and the turn starts as it first did.
+- A plan waits for the rules, the question about quitting and a terminal that's too small.
 - The rival always makes the same move in the same position.
 - Games aren't saved. A game is under way from your first move, even one that the computer made for
   you, until it's over or you undo back to the start. In a game under way, `q` shows "Quit this
