@@ -1,7 +1,8 @@
-// A slow model of unfolding, written from SPEC.md and NOTES.md. It shares no rule with the board:
-// it flips the map until the edge faces east, and works on plain rows. Keep it that way.
+// A slow model of unfoldings and plans, written from SPEC.md and NOTES.md. It shares no rule with
+// the code: it flips the map until the edge faces east, and works on plain rows. Keep it that way.
 import ./board { Board, Ground, Player }
 import ./geometry { Direction, Edge, Square, Strip }
+import ./plans { Plan }
 
 type Rows = List<List<Ground>>
 
@@ -98,4 +99,77 @@ pub fn every_unfolding(board: Board, player: Player) -> Set<Board> {
   }
 
   results
+}
+
+// Where a square of the flipped rows is on the map.
+fn square_of(x: Int, y: Int, facing: Direction) -> Square {
+  match facing {
+    :east => Square { x, y }
+    :west => Square { x: 25 - x, y }
+    :south => Square { x: y, y: x }
+    :north => Square { x: y, y: 15 - x }
+  }
+}
+
+// The first and last row of each stretch that lies just west of this line.
+fn stretches(rows: Rows, player: Player, line: Int) -> List<(Int, Int)> {
+  is_open = rows.map(row => is_own(row[line - 1], player) and row[line] == :meadow)
+  var found = List<(Int, Int)>()
+  for first in 0..rows.size {
+    if not is_open[first] or is_open.get(first - 1) == true { continue }
+    for last in first..rows.size {
+      if is_own(rows[last][line - 1], player) and is_own(rows[last][line], player) { break }
+      if is_open[last] and is_open.get(last + 1) != true { found.push((first, last)) }
+    }
+  }
+
+  found
+}
+
+// Returns none if the strip's farthest row would cover nothing. Whichever way the map was flipped,
+// going down a column of the rows is reading order.
+fn plan_for(rows: Rows, player: Player, strip: Strip) -> Plan? {
+  Edge { facing, first, last, .. } = strip.edge
+  line = flipped_line(strip.edge.line, facing)
+  var plan = Plan { snips: [], strip, covered: [] }, reach = 0
+  for offset in 0..strip.depth {
+    (from, to) = (line - 1 - offset, line + offset)
+    for y, row in rows {
+      if not is_own(row.get(from), player) { continue }
+      is_hem = offset == 0 and not is_own(row.get(to), player)
+      if first <= y <= last and row.get(to) == :meadow {
+        plan.covered.push(square_of(to, y, facing))
+        reach = offset + 1
+      } else if first <= y <= last or (is_hem and first - 1 <= y <= last + 1) {
+        plan.snips.push(square_of(from, y, facing))
+      }
+    }
+  }
+
+  if reach == strip.depth { plan } else { none }
+}
+
+// Each stretch's plans, thinnest first.
+pub fn every_plan(board: Board, player: Player) -> Map<Edge, List<Plan>> {
+  var found = Map<Edge, List<Plan>>()
+  for facing in Direction.all {
+    rows = flipped_to_east(board, facing)
+    for line in 1..rows[0].size {
+      for (first, last) in stretches(rows, player, line) {
+        edge = Edge { facing, line: flipped_line(line, facing), first, last }
+        strips = List.filled_by(line, offset => Strip { edge, depth: offset + 1 })
+        found[edge] = strips.filter_map(strip => plan_for(rows, player, strip))
+      }
+    }
+  }
+
+  found
+}
+
+pub fn is_better(plan: Plan, other: Plan) -> Bool {
+  (gain, turns) = (plan.covered.size - plan.snips.size, plan.snips.size + 1)
+  (other_gain, other_turns) = (other.covered.size - other.snips.size, other.snips.size + 1)
+  both_gain = gain > 0 and other_gain > 0
+  lead = if both_gain { gain * other_turns - other_gain * turns } else { gain - other_gain }
+  lead > 0 or (lead == 0 and turns < other_turns)
 }

@@ -9,6 +9,7 @@ part proofs/plans
 pub data Plan { snips: List<Square>, strip: Strip, covered: List<Square> }
 
 pub fn Plan.turns(self) -> Int { @snips.size + 1 }
+pub fn Plan.gain(self) -> Int { @covered.size - @snips.size }
 
 pub fn Plan.first_move(self) -> Move {
   if @snips.first() is some(hole) { :snip(hole) } else { :unfold(@strip) }
@@ -217,7 +218,8 @@ pub spec fn Plan.is_sound(self, board: Board, player: Player) -> Bool {
     }
 }
 
-fn plans_behind(board: Board, player: Player, edge: Edge, max_snips: SnipLimit) -> List<Plan> {
+// A plan for each depth whose farthest row covers something, thinnest first.
+pub fn plans_behind(board: Board, player: Player, edge: Edge, max_snips: SnipLimit) -> List<Plan> {
   proved require is_inland(edge) and is_stretch(board, player, :open_hem, edge)
   claim every plan in result { plan.is_sound(board, player) }
   claim if is_one_run(board, player, :open_hem, edge) { not result.is_empty() }

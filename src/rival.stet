@@ -98,15 +98,12 @@ fn is_contested(board: Board) -> Bool {
   false
 }
 
-fn squares_gained(plan: Plan) -> Int { plan.covered.size - plan.snips.size }
-
 // The player's plans, with the most squares for each turn first.
 fn largest_plans(board: Board, player: Player) -> List<Plan> {
   claim every plan in result { plan.is_sound(board, player) }
   claim result.is_empty() == not board.has_room(player)
 
-  plans.all(board, player, max_snips)
-    .sorted_by(plan => -F64(squares_gained(plan)) / F64(plan.turns()))
+  plans.all(board, player, max_snips).sorted_by(plan => -F64(plan.gain()) / F64(plan.turns()))
 }
 
 // `gain` is how much the plan improves the player's outlook, for each turn that it takes.
