@@ -5,6 +5,7 @@ import ./board { Board, Player }
 import ./county { County }
 import ./game { Game, Move, is_legal }
 import ./geometry { Depth, Direction, Square, Strip }
+import ./planner
 import ./plans { Plan }
 import ./rival { Skill }
 
@@ -14,6 +15,8 @@ pub type Phase =
   // The user is holding the scissors over this square, with the strip that the snip is for on show.
   // After a hint, that strip may not have its corners yet.
   | snipping(Strip, Square)
+  // The user is looking at this plan. The strip is the aim to go back to.
+  | planning(Strip, Plan)
   // The computer has chosen a move, and has been showing it for this many beats.
   | watching(Player, Move, Int)
   | over
@@ -54,6 +57,9 @@ spec fn suits(phase: Phase, position: Game) -> Bool {
   match phase {
     :aiming(strip) => position.turn == :you and aim.can_aim_at(position.board, :you, strip)
     :snipping(_, hole) => position.turn == :you and hole.is_on_map()
+    :planning(strip, plan) => position.turn == :you
+      and aim.can_aim_at(position.board, :you, strip)
+      and plan.is_sound(position.board, :you)
     :watching(player, move, beats) =>
       position.turn == player and is_legal(position.board, player, move) and beats >= 0
     :over => position.turn is none
@@ -70,6 +76,7 @@ pub fn App.new(take county: County, skill: Skill) -> App {
 }
 
 pub fn App.choices(self) -> List<Strip> { aim.choices(@game.board, :you) }
+pub fn App.plan_choices(self) -> List<Plan> { planner.choices(@game.board) }
 
 // The strip that's most like `wanted`, or else the largest unfolding.
 fn opening_aim(board: Board, wanted: Strip?) -> Strip {
@@ -143,15 +150,21 @@ fn App.play(edit self, player: Player, move: Move) {
   @phase = opening_phase(@game, @skill, @is_on_autopilot, @intended)
 }
 
-// Aims at the choice that's `steps` on from the present one, or at the first if that isn't in the
-// list.
+// The place in a list that's `steps` on from the present one, or the first if there's no present
+// one.
+fn next_place(present: Size?, steps: Steps, size: Size) -> Size {
+  proved require size > 0
+
+  (present.map(index => index + steps) else 0).floor_mod(size)
+}
+
 fn App.cycle(edit self, choices: [Strip], steps: Steps) {
   proved require every choice in choices { aim.can_aim_at(@game.board, :you, choice) }
 
   :aiming(strip) = @phase else return
   if choices.is_empty() { return }
-  next = choices.find_where(choice => choice.edge == strip.edge).map(index => index + steps) else 0
-  @phase = :aiming(choices[next.floor_mod(choices.size)])
+  present = choices.find_where(choice => choice.edge == strip.edge)
+  @phase = :aiming(choices[next_place(present, steps, choices.size)])
 }
 
 pub fn App.step_through_edges(edit self, steps: Steps) {
@@ -279,6 +292,72 @@ pub fn App.hint(edit self) {
   }
 }
 
+fn best_plan(board: Board) -> Plan {
+  proved require board.has_room(:you)
+
+  planner.choices(board).first() else panic("a player with room has a plan")
+}
+
+pub fn App.show_plans(edit self) {
+  claim never panics
+  claim @game == old @game
+
+  if @phase is :aiming(strip) { @phase = :planning(strip, best_plan(@game.board)) }
+}
+
+pub fn App.leave_plans(edit self) {
+  claim never panics
+  claim @game == old @game
+
+  if @phase is :planning(strip, _) { @phase = :aiming(strip) }
+}
+
+fn App.cycle_plans(edit self, choices: [Plan], steps: Steps) {
+  proved require every choice in choices { choice.is_sound(@game.board, :you) }
+
+  :planning(strip, plan) = @phase else return
+  if choices.is_empty() { return }
+  present = choices.find_where(choice => choice.strip.edge == plan.strip.edge)
+  @phase = :planning(strip, choices[next_place(present, steps, choices.size)])
+}
+
+pub fn App.step_through_plans(edit self, steps: Steps) {
+  claim never panics
+  claim @game == old @game
+
+  @cycle_plans(@plan_choices(), steps)
+}
+
+// Shows the next plan that faces this way, if there is one.
+pub fn App.face_plan(edit self, direction: Direction) {
+  claim never panics
+  claim @game == old @game
+
+  @cycle_plans(@plan_choices().filter(choice => choice.strip.edge.facing == direction), 1)
+}
+
+// Shows the same stretch at the next depth on offer, or the one before if `steps` is negative.
+pub fn App.deepen_plan(edit self, steps: Steps) {
+  claim never panics
+  claim @game == old @game
+
+  :planning(strip, plan) = @phase else return
+  ahead = planner.depths(@game.board, plan.strip.edge)
+    .filter(other => steps * other.strip.depth > steps * plan.strip.depth)
+  if ahead.min_by(other => steps * other.strip.depth) is some(next) {
+    @phase = :planning(strip, next)
+  }
+}
+
+// Shows the whole plan that the computer would choose.
+pub fn App.hint_plan(edit self) {
+  claim never panics
+  claim @game == old @game
+
+  :planning(strip, _) = @phase else return
+  @phase = :planning(strip, planner.in_playing_order(computer_plan(@game.board, :you, @skill)))
+}
+
 pub fn App.set_autopilot(edit self, is_on: Bool) {
   claim never panics
   claim @game == old @game
@@ -343,13 +422,13 @@ pub fn App.beat(edit self) {
   }
 }
 
-// The strip that's being previewed, and whose it is.
+// The strip that's being previewed as it stands, without a plan's snips, and whose it is.
 pub fn App.strip_on_show(self) -> (Player, Strip)? {
   match @phase {
     :aiming(strip) | :snipping(strip, _) => (Player.you, strip)
     :watching(player, :unfold(strip), beats) => {
       (player, Strip { ..strip, depth: Depth(min(beats, strip.depth - 1) + 1) })
     }
-    :watching(_, :snip(_), _) | :over => none
+    :planning(_, _) | :watching(_, :snip(_), _) | :over => none
   }
 }

@@ -3,6 +3,7 @@ import ./aim
 import ./app { App }
 import ./board { Ground, Player }
 import ./geometry { Strip }
+import ./plans { Plan }
 
 table subject(player: Player) -> Str {
   :you   => "You"
@@ -54,6 +55,24 @@ fn aim_line(app: App, strip: Strip) -> Text {
   "Edge {index + 1} of {edges.size} facing {facing}, {strip.depth} deep: {verdict(app, strip)}."
 }
 
+fn snips(count: Int) -> Text {
+  if count == 0 { "no snips" } else { count.with_noun("snip", "snips") }
+}
+
+fn plan_line(app: App, plan: Plan) -> Text {
+  Strip { edge, depth } = plan.strip
+  choices = app.plan_choices()
+  index =
+    choices.find_where(choice => choice.strip.edge == edge) else panic("every stretch has a plan")
+  "Plan {index + 1} of {choices.size}, facing {edge.facing}, {depth} deep: "
+    + "{snips(plan.snips.size)}, covers {squares(plan.covered.size)}."
+}
+
+fn gain_line(plan: Plan) -> Text {
+  change = if plan.gain() < 0 { "Loses {-plan.gain()}" } else { "Gains {plan.gain()}" }
+  "{change} in {plan.turns().with_noun("turn", "turns")}."
+}
+
 fn result_line(app: App) -> Text {
   (yours, theirs) = (app.game.board.score(:you), app.game.board.score(:rival))
   match app.game.outcome() else panic("the game is over") {
@@ -68,6 +87,7 @@ pub fn headline(app: App) -> Text {
 
   match app.phase {
     :aiming(strip) => aim_line(app, strip)
+    :planning(_, plan) => plan_line(app, plan)
     :snipping(_, hole) => if app.game.board.at(hole).is_cloth_of(:you) {
       "Snip here? It takes your turn, and this square of cloth."
     } else {
@@ -80,7 +100,7 @@ pub fn headline(app: App) -> Text {
   }
 }
 
-pub fn advice(app: App) -> Str {
+pub fn advice(app: App) -> Text {
   claim never panics
 
   match app.phase {
@@ -97,6 +117,7 @@ pub fn advice(app: App) -> Str {
         some(_) => "This cuts a corner off, so the strip will be narrower, and won't cover []."
       }
     }
+    :planning(_, plan) => gain_line(plan)
     :aiming(_) | :snipping(_, _) | :watching(_, _, _) => ""
     :over => "Neither of you can unfold any more, even by snipping."
   }

@@ -5,6 +5,7 @@ import ./aim
 import ./app { App }
 import ./board { Board, Ground, Player, Shade }
 import ./geometry { Direction, Square, Strip, map_height, map_width }
+import ./plans { Plan }
 
 // These include the hedge that runs around the map.
 pub const columns = 2 * (map_width + 2)
@@ -52,6 +53,7 @@ table arrow(direction: Direction) -> Str {
 
 pub fn new_cloth_tile(color: Color) -> Tile { tile("░░", color, :numbered(230)) }
 pub fn reach_tile() -> Tile { tile("· ", white, grass) }
+pub fn scissors_tile() -> Tile { tile("8<", black, white) }
 
 // Dots the meadow that any of the user's unfoldings could cover.
 fn mark_reach(edit marks: Map<Square, Tile>, board: Board, choices: [Strip]) {
@@ -73,15 +75,24 @@ fn landing(strip: Strip, square: Square) -> Square {
   Square { x: x.clamp(-1, map_width), y: y.clamp(-1, map_height) }
 }
 
-fn mark_strip(edit marks: Map<Square, Tile>, board: Board, player: Player, strip: Strip) {
-  preview = aim.preview(board, player, strip)
-  for square in preview.clear {
+// Marks these squares of the strip, and the new cloth that they would make.
+fn mark_unfolding(edit marks: Map<Square, Tile>, board: Board, strip: Strip, lifted: [Square]) {
+  for square in lifted {
     color = dye_at(board, square)
     is_hem = Strip { ..strip, depth: 1 }.has(square)
     marks[square] = tile(if is_hem { arrow(strip.edge.facing) } else { "::" }, black, color)
     marks[strip.edge.reflect(square)] = new_cloth_tile(color)
   }
+}
 
+fn mark_plan(edit marks: Map<Square, Tile>, board: Board, plan: Plan) {
+  mark_unfolding(edit marks, board, plan.strip, aim.preview(board, :you, plan.strip).clear)
+  for hole in plan.snips { marks[hole] = scissors_tile() }
+}
+
+fn mark_strip(edit marks: Map<Square, Tile>, board: Board, player: Player, strip: Strip) {
+  preview = aim.preview(board, player, strip)
+  mark_unfolding(edit marks, board, strip, preview.clear)
   for square in preview.snags {
     marks[square] = tile("!!", yellow, black)
     marks[landing(strip, square)] = tile("><", black, yellow)
@@ -104,13 +115,14 @@ pub fn draw(edit frame: Frame, app: App) {
   board = app.game.board
   var marks = Map<Square, Tile>()
   if app.phase is :aiming(_) { mark_reach(edit marks, board, app.choices()) }
+  if app.phase is :planning(_, plan) { mark_plan(edit marks, board, plan) }
   if app.strip_on_show() is some((player, strip)) { mark_strip(edit marks, board, player, strip) }
   if app.phase is :snipping(strip, hole) and board.lifts(:you, strip, hole) {
     mark_snip(edit marks, board, strip, hole)
   }
 
   if app.phase is :snipping(_, hole) | :watching(_, :snip(hole), _) {
-    marks[hole] = tile("8<", black, white)
+    marks[hole] = scissors_tile()
   }
 
   for y in -1..=map_height {

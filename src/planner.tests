@@ -1,4 +1,3 @@
-import ./geometry { Square }
 import ./model
 import ./positions { Moves, each_position }
 import ./sketch { sketch, strip_of }

@@ -80,6 +80,7 @@ fn handle_turn(edit app: App) {
   match app.phase {
     :aiming(_) => aiming_keys(edit app)
     :snipping(_, _) => snipping_keys(edit app)
+    :planning(_, _) => planning_keys(edit app)
     :watching(_, _, _) => {
       if ui.every("beat", beat) { app.beat() }
       if app.is_on_autopilot and is_any_pressed([:escape, :char('f')]) { app.set_autopilot(false) }
@@ -105,6 +106,7 @@ fn aiming_keys(edit app: App) {
   if is_any_pressed([:char('-'), :char('_')]) { app.deepen(-1) }
   if is_any_pressed([:enter, :char(' ')]) { app.unfold() }
   if ui.is_pressed(:char('s')) { app.pick_up_scissors() }
+  if ui.is_pressed(:char('p')) { app.show_plans() }
   if ui.is_pressed(:char('h')) { app.hint() }
   if ui.is_pressed(:char('f')) { app.set_autopilot(true) }
 }
@@ -116,6 +118,25 @@ fn snipping_keys(edit app: App) {
 
   if is_any_pressed([:enter, :char(' ')]) { app.snip() }
   if is_any_pressed([:escape, :char('s')]) { app.put_down_scissors() }
+}
+
+fn planning_keys(edit app: App) {
+  for direction in Direction.all {
+    if ui.is_pressed(arrow_key(direction)) { app.face_plan(direction) }
+  }
+
+  if ui.is_pressed(:tab) { app.step_through_plans(1) }
+  if ui.is_pressed(:tab, mods: :shift) { app.step_through_plans(-1) }
+  if is_any_pressed([:char('+'), :char('=')]) { app.deepen_plan(1) }
+  if is_any_pressed([:char('-'), :char('_')]) { app.deepen_plan(-1) }
+  if ui.is_pressed(:char('h')) { app.hint_plan() }
+  if is_any_pressed([:escape, :char('p')]) { app.leave_plans() }
+  if ui.is_pressed(:char('s')) {
+    app.leave_plans()
+    app.pick_up_scissors()
+  }
+
+  if ui.is_pressed(:char('f')) { app.set_autopilot(true) }
 }
 
 // A box that's as wide as the playing screen, so that no piece of a word shows beside it.
@@ -161,7 +182,12 @@ fn side_panel(app: App) {
 
   ui.spacer()
   legend_line(picture.new_cloth_tile(picture.dye(:you, :middle)), "new cloth")
-  legend_line(picture.reach_tile(), "within reach")
+  if app.phase is :planning(_, _) {
+    legend_line(picture.scissors_tile(), "to be snipped")
+  } else {
+    legend_line(picture.reach_tile(), "within reach")
+  }
+
   ui.row(gap: 2, () => {
     legend_line(picture.ground_tile(:steeple), "steeple")
     legend_line(picture.ground_tile(:pond), "pond")
@@ -177,6 +203,16 @@ fn key_help(app: App) -> List<(Str, Str)> {
       ("Tab", "next edge"),
       ("+ -", "strip's depth"),
       ("Enter", "unfold"),
+      ("s", "snip a hole"),
+      ("p", "plan with snips"),
+      ("h", "hint"),
+      ("f", "finish for me"),
+    ]
+    :planning(_, _) => [
+      ("Arrows", "plan that way"),
+      ("Tab", "next plan"),
+      ("+ -", "plan's depth"),
+      ("Esc p", "back to aiming"),
       ("s", "snip a hole"),
       ("h", "hint"),
       ("f", "finish for me"),
