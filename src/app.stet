@@ -17,7 +17,7 @@ pub type Phase =
   | snipping(Strip, Square)
   // The user is looking at this plan. The strip is the aim to go back to.
   | planning(Strip, Plan)
-  // The computer has chosen a move, and has been showing it for this many beats.
+  // The computer's move, or the next in the user's plan, has been on show for this many beats.
   | watching(Player, Move, Int)
   | over
 
@@ -27,10 +27,21 @@ pub type Deed = unfolded(squares: Int, parish: Text) | snipped(parish: Text)
 // One place on or back in a list.
 pub type Steps = Int where -1 <= it <= 1
 
-// How things stood before one of the user's moves.
-data Snapshot { game: Game, last_deeds: Map<Player, Deed>, intended: Strip? }
+// What the user's last move leaves for their next turn.
+pub type Intent =
+  | nothing
+  // It was a snip for this strip, so the turn starts there.
+  | strip(Strip)
+  // It was part of a plan that the rival has since spoiled.
+  | spoiled_plan
 
-// How long the computer's move stays on show once it's fully open, and before it's played.
+// A plan that's being carried out. `rest` is what it still has to do.
+pub data Running { rest: Plan, has_moved: Bool }
+
+// How things stood before one of the user's moves, or before the first move of a plan.
+data Snapshot { game: Game, last_deeds: Map<Player, Deed>, intended: Intent }
+
+// How long a move stays on show once it's fully open, and before it's played.
 const pause_beats = 7
 
 // When the user has no turn coming, a long pause is only tedious.
@@ -46,8 +57,8 @@ pub type App {
   pub readonly is_on_autopilot: Bool = false,
   pub is_reading_rules: Bool = false,
   pub is_confirming_quit: Bool = false,
-  // If the user's last move was a snip, the strip that it was for. Their next turn starts there.
-  intended: Strip? = none,
+  pub readonly running: Running? = none,
+  pub readonly intended: Intent = :nothing,
   past: List<Snapshot> = [],
 }
   claim suits(@phase, @game)
@@ -71,7 +82,7 @@ pub fn App.new(take county: County, skill: Skill) -> App {
   claim if result.game.board.has_room(:you) { result.game.turn == :you }
 
   game = Game.new(county.board)
-  phase = opening_phase(game, skill, is_on_autopilot: false, intended: none)
+  phase = opening_phase(game, skill, is_on_autopilot: false, intended: :nothing, running: none)
   App { county, skill, game, phase }
 }
 
@@ -100,17 +111,41 @@ fn computer_plan(board: Board, player: Player, rival_skill: Skill) -> Plan {
 }
 
 // If the user is aiming, and the strip that they snipped for is on offer, that's their aim.
-spec fn comes_back_to(phase: Phase, board: Board, intended: Strip?) -> Bool {
-  (:aiming(strip), some(wanted)) = (phase, intended) else return true
+spec fn comes_back_to(phase: Phase, board: Board, intended: Intent) -> Bool {
+  (:aiming(strip), :strip(wanted)) = (phase, intended) else return true
   strip == wanted or not aim.can_aim_at(board, :you, wanted)
 }
 
-fn opening_phase(game: Game, skill: Skill, is_on_autopilot: Bool, intended: Strip?) -> Phase {
+fn best_plan(board: Board) -> Plan {
+  proved require board.has_room(:you)
+
+  planner.choices(board).first() else panic("a player with room has a plan")
+}
+
+// How a turn starts when the user has a move to choose.
+fn choosing_phase(board: Board, intended: Intent) -> Phase {
+  proved require board.has_room(:you)
+
+  match intended {
+    :nothing => :aiming(opening_aim(board, none))
+    :strip(wanted) => :aiming(opening_aim(board, wanted))
+    :spoiled_plan => :planning(opening_aim(board, none), best_plan(board))
+  }
+}
+
+fn opening_phase(
+  game: Game,
+  skill: Skill,
+  is_on_autopilot: Bool,
+  intended: Intent,
+  running: Running?,
+) -> Phase {
   claim suits(result, game) and comes_back_to(result, game.board, intended)
 
   match game.turn {
     none => :over
-    some(:you) if not is_on_autopilot => :aiming(opening_aim(game.board, intended))
+    some(:you) if running is some(plan) => :watching(:you, plan.rest.first_move(), 0)
+    some(:you) if not is_on_autopilot => choosing_phase(game.board, intended)
     some(player) => :watching(player, computer_plan(game.board, player, skill).first_move(), 0)
   }
 }
@@ -122,21 +157,34 @@ fn App.play(edit self, player: Player, move: Move) {
   claim if fails { identical(self, old self) }
   claim if succeeds { is_moved(@game.board, (old @game).board, player, move) }
 
-  // Only the user's moves are kept for undo, and only they change what the next turn comes back to.
-  claim if player is :rival { @past == old @past and @intended == old @intended }
-  claim if succeeds and player is :you {
+  // Only the user's moves are kept for undo, and of a plan's moves, only the first.
+  claim if player is :rival or (old @running)?.has_moved == true {
+    @past == old @past
+  } else if succeeds {
     @past.size == (old @past).size + 1 and @past.last()?.game == old @game
   }
 
-  claim if succeeds and old @phase is :snipping(strip, _) { @intended == strip }
+  claim if player is :rival and old @running is none { @intended == old @intended }
+  claim if succeeds and old @phase is :snipping(strip, _) { @intended == :strip(strip) }
   claim if succeeds { comes_back_to(@phase, @game.board, @intended) }
 
   before = Snapshot { game: @game, last_deeds: @last_deeds, intended: @intended }
   score_before = @game.board.score(player)
   @game.play(move)
-  if player is :you {
-    @past.push(before)
-    @intended = if @phase is :snipping(strip, _) { strip } else { none }
+  match (player, @running) {
+    (:you, none) => {
+      @past.push(before)
+      @intended = if @phase is :snipping(strip, _) { :strip(strip) } else { :nothing }
+    }
+    (:you, some(plan)) => {
+      if not plan.has_moved { @past.push(before) }
+      @intended = if move is :snip(_) { :strip(plan.rest.strip) } else { :nothing }
+      @running = plan.rest.after_first_move().map(rest => Running { rest, has_moved: true })
+    }
+    (:rival, some(plan)) if plan.rest.is_spoiled(@game.board) => {
+      (@intended, @running) = (:spoiled_plan, none)
+    }
+    (:rival, _) => {}
   }
 
   @last_deeds[player] = match move {
@@ -147,7 +195,7 @@ fn App.play(edit self, player: Player, move: Move) {
     :snip(hole) => :snipped(@county.parish_at(hole))
   }
 
-  @phase = opening_phase(@game, @skill, @is_on_autopilot, @intended)
+  @phase = opening_phase(@game, @skill, @is_on_autopilot, @intended, @running)
 }
 
 // The place in a list that's `steps` on from the present one, or the first if there's no present
@@ -266,8 +314,8 @@ pub fn App.snip(edit self) {
   claim if old @phase is :snipping(strip, hole) {
     if (old @game).board.at(hole).is_cloth_of(:you) {
       is_moved(@game.board, (old @game).board, :you, :snip(hole))
-        and @intended == strip
-        and comes_back_to(@phase, @game.board, strip)
+        and @intended == :strip(strip)
+        and comes_back_to(@phase, @game.board, @intended)
     } else {
       @game == old @game and @phase == old @phase
     }
@@ -290,12 +338,6 @@ pub fn App.hint(edit self) {
     :unfold(strip) => :aiming(strip)
     :snip(hole) => :snipping(plan.strip, hole)
   }
-}
-
-fn best_plan(board: Board) -> Plan {
-  proved require board.has_room(:you)
-
-  planner.choices(board).first() else panic("a player with room has a plan")
 }
 
 pub fn App.show_plans(edit self) {
@@ -358,20 +400,33 @@ pub fn App.hint_plan(edit self) {
   @phase = :planning(strip, planner.in_playing_order(computer_plan(@game.board, :you, @skill)))
 }
 
+// Starts to carry out the plan that's on show. Its moves are made by `beat`.
+pub fn App.start_plan(edit self) {
+  claim never panics
+  claim @game == old @game
+
+  :planning(_, plan) = @phase else return
+  @running = Running { rest: plan, has_moved: false }
+  @phase = :watching(:you, plan.first_move(), 0)
+}
+
 pub fn App.set_autopilot(edit self, is_on: Bool) {
   claim never panics
   claim @game == old @game
 
   @is_on_autopilot = is_on
-  if @game.turn == :you { @phase = opening_phase(@game, @skill, is_on, @intended) }
+  if @game.turn == :you {
+    @phase = opening_phase(@game, @skill, is_on, @intended, @running)
+  }
 }
 
-pub fn App.can_undo(self) -> Bool { not @past.is_empty() }
+pub fn App.can_undo(self) -> Bool { not @past.is_empty() or @running is not none }
 
-// Takes back the user's last move, and whatever the rival has done since.
+// Takes back the user's last move or their whole plan, and whatever the rival has done since.
 pub fn App.undo(edit self) {
   claim never panics
-  claim if (old @past).last() is some(kept) {
+  claim @running is none
+  claim if (old @running)?.has_moved != false and (old @past).last() is some(kept) {
     @game == kept.game
       and @past.size == (old @past).size - 1
       and comes_back_to(@phase, @game.board, kept.intended)
@@ -379,17 +434,21 @@ pub fn App.undo(edit self) {
     @game == old @game
   }
 
-  Snapshot { game, last_deeds, intended } = @past.pop() else return
-  (@game, @last_deeds, @intended) = (game, last_deeds, intended)
-  @is_on_autopilot = false
-  @phase = opening_phase(@game, @skill, @is_on_autopilot, @intended)
+  // A plan that hasn't moved yet is still on the turn that it began in.
+  if @running?.has_moved != false {
+    Snapshot { game, last_deeds, intended } = @past.pop() else return
+    (@game, @last_deeds, @intended) = (game, last_deeds, intended)
+  }
+
+  (@is_on_autopilot, @running) = (false, none)
+  @phase = opening_phase(@game, @skill, @is_on_autopilot, @intended, @running)
 }
 
 // A stray key mustn't throw away a game that's under way.
 pub fn App.is_under_way(self) -> Bool {
   claim result == (@past.size > 0 and (@game.board.has_room(:you) or @game.board.has_room(:rival)))
 
-  @can_undo() and @phase is not :over
+  not @past.is_empty() and @phase is not :over
 }
 
 pub fn App.can_change_county(self) -> Bool { not @is_under_way() }
@@ -399,16 +458,17 @@ pub spec fn App.is_same_but_for_question(self, other: App) -> Bool {
   identical(self, App { ..other, is_confirming_quit: @is_confirming_quit })
 }
 
-// Moves the computer's turn along. An unfolding opens by a row at each beat.
+// Moves the computer's turn along, or a plan's. An unfolding opens by a row at each beat.
 pub fn App.beat(edit self) {
   claim never panics
 
-  // The only move that the computer makes is the one that it has been showing.
+  // The only move that's made is the one that has been on show.
   claim @game == old @game
     or (old @phase is :watching(player, move, _)
       and is_moved(@game.board, (old @game).board, player, move))
   claim if old @phase is :watching(:rival, _, _) {
-    @intended == old @intended and comes_back_to(@phase, @game.board, @intended)
+    (@intended == old @intended or old @running is not none)
+      and comes_back_to(@phase, @game.board, @intended)
   }
 
   :watching(player, move, beats) = @phase else return

@@ -93,6 +93,7 @@ pub fn headline(app: App) -> Text {
     } else {
       "You can only snip your own cloth."
     }
+    :watching(:you, _, _) if app.running is not none => "Carrying out your plan..."
     :watching(:you, _, _) => "The computer is playing your side..."
     :watching(:rival, :unfold(_), _) => "Your rival shakes out the blanket..."
     :watching(:rival, :snip(_), _) => "Your rival reaches for the scissors..."
@@ -118,9 +119,19 @@ pub fn advice(app: App) -> Text {
       }
     }
     :planning(_, plan) => gain_line(plan)
+    :watching(_, _, _) if app.running is some(plan) => {
+      "Your plan has {plan.rest.turns().with_noun("move", "moves")} to go. Press Esc to stop it."
+    }
     :aiming(_) | :snipping(_, _) | :watching(_, _, _) => ""
     :over => "Neither of you can unfold any more, even by snipping."
   }
+}
+
+pub fn news(app: App) -> Str {
+  claim never panics
+
+  is_choosing = app.phase is :aiming(_) | :snipping(_, _) | :planning(_, _)
+  if is_choosing and app.intended is :spoiled_plan { "Your rival spoiled your plan." } else { "" }
 }
 
 pub const rules: List<Text> = [

@@ -15,6 +15,16 @@ pub fn Plan.first_move(self) -> Move {
   if @snips.first() is some(hole) { :snip(hole) } else { :unfold(@strip) }
 }
 
+// Returns none if the first move is the unfolding.
+pub fn Plan.after_first_move(self) -> Plan? {
+  if @snips.is_empty() { none } else { Plan { ..self, snips: @snips[1..] } }
+}
+
+// Whether anything now lies on a square that the plan would cover.
+pub fn Plan.is_spoiled(self, board: Board) -> Bool {
+  @covered.any(square => board.at(square) != :meadow)
+}
+
 // Whether the edge is on the map, with some of the map on each side of it.
 pub spec fn is_inland(edge: Edge) -> Bool {
   if edge.facing is :north | :south {

@@ -129,6 +129,7 @@ fn planning_keys(edit app: App) {
   if ui.is_pressed(:tab, mods: :shift) { app.step_through_plans(-1) }
   if is_any_pressed([:char('+'), :char('=')]) { app.deepen_plan(1) }
   if is_any_pressed([:char('-'), :char('_')]) { app.deepen_plan(-1) }
+  if is_any_pressed([:enter, :char(' ')]) { app.start_plan() }
   if ui.is_pressed(:char('h')) { app.hint_plan() }
   if is_any_pressed([:escape, :char('p')]) { app.leave_plans() }
   if ui.is_pressed(:char('s')) {
@@ -170,6 +171,7 @@ fn playing_screen(app: App) {
   for player in Player.all { ui.label(commentary.last_deed(app, player), style: dim) }
   ui.label(commentary.headline(app), style: bold)
   ui.text(commentary.advice(app))
+  ui.label(commentary.news(app), style: bold)
 }
 
 fn side_panel(app: App) {
@@ -212,6 +214,7 @@ fn key_help(app: App) -> List<(Str, Str)> {
       ("Arrows", "plan that way"),
       ("Tab", "next plan"),
       ("+ -", "plan's depth"),
+      ("Enter", "carry it out"),
       ("Esc p", "back to aiming"),
       ("s", "snip a hole"),
       ("h", "hint"),

@@ -34,7 +34,7 @@ fn Picnic.screen(edit self) -> Text { @frame().text() }
 fn Picnic.map(edit self) -> DrawnMap { DrawnMap.read_from(@frame()) }
 
 fn Picnic.press(edit self, keys: Str) -> Text {
-  @session.send_keys(keys)
+  @session.send_keys(keys, uses_alt: false)
   @screen()
 }
 
@@ -880,4 +880,89 @@ test "s and f do from a plan what they would have done from the aim" {
   key = each("s", "f")
   expect planning.press("\t-p\t\t" + key) == aiming.press("\t-" + key)
   expect planning.app == aiming.app
+}
+
+// Lets time pass until one more move has been made.
+fn Picnic.wait_for_move(edit self) {
+  before = copy @app.game
+  while @app.game == before {
+    expect @app.phase is :watching(_, _, _)
+    @session.advance(beat)
+    _ = @screen()
+  }
+}
+
+test "Enter or Space plays the whole plan, and one u takes it back" {
+  var picnic = Picnic.on_turn(3)
+  _ = picnic.press("p" + right + each("\r", " "))
+  expect words(picnic.wait()) == ["Edge 1 of 7 facing south, 3 deep: covers 17 squares."]
+  expect picnic.scores() == (50, 78)
+  expect words(picnic.press("u")) == ["Edge 1 of 2 facing north, 4 deep: covers 16 squares."]
+  expect picnic.scores() == (28, 26)
+}
+
+test "each of a plan's moves is shown before it's made" {
+  var picnic = Picnic.on_turn(3)
+  _ = picnic.press("p" + right)
+  covered = picnic.map().marked("░░")
+  expect words(picnic.press("\r"))
+    == ["Carrying out your plan...", "Your plan has 2 moves to go. Press Esc to stop it."]
+  expect picnic.scissors() == [(6, 13)] and picnic.scores() == (28, 26)
+  for _ in 0..2 { picnic.wait_for_move() }
+  for _ in 0..6 { picnic.app.beat() }
+  expect picnic.map().marked("░░") == covered and picnic.scores() == (27, 42)
+}
+
+test "u goes back to the turn that a plan began in, however far it has got" {
+  var picnic = Picnic.on_turn(3)
+  before = copy picnic.app
+  _ = picnic.press("\tp" + right + "\r")
+  for _ in 0..each(0..=4) { picnic.wait_for_move() }
+  _ = picnic.press("u")
+  expect picnic.app == before
+}
+
+test "a first plan doesn't get the game under way until it has moved" {
+  var picnic = Picnic.on_turn(1)
+  before = picnic.screen()
+  expect picnic.press("p\ru") == before
+  _ = picnic.press("p\rq")
+  expect picnic.session.has_quit()
+}
+
+const spoiled = "Your rival spoiled your plan."
+
+test "a spoiled plan stops, and the turn starts on the best plan, however you come back to it" {
+  var picnic = Picnic.on_turn(4)
+  before = picnic.screen()
+  _ = picnic.press("ph\r")
+  after = picnic.wait()
+  expect picnic.scores() == (43, 62) and after.contains("Your rival unfolded 28 squares")
+  expect picnic.app.game.board.at(Square { x: 7, y: 6 }) == :molehill
+  expect picnic.app.game.board.at(Square { x: 5, y: 12 }).is_cloth_of(:you)
+  expect words(after) == [
+    "Plan 1 of 10, facing west, 2 deep: no snips, covers 12 squares.",
+    "Gains 12 in 1 turn.",
+    spoiled,
+  ]
+
+  expect picnic.press("ff") == after and picnic.press("\x1b\ru") == after
+  expect not picnic.press("\r").contains(spoiled) and not picnic.wait().contains(spoiled)
+  expect picnic.press("u") == after and picnic.press("u") == before
+}
+
+test "a plan that's spoiled with your last room just stops" {
+  var picnic = Picnic.new(["a^~", "a.R", "a^~", each("~~~", "~~~R.")])
+  before = picnic.screen()
+  _ = picnic.press("\x1bp\r")
+  after = picnic.wait()
+  expect after.contains("Neither of you can unfold") and not after.contains("your plan")
+  expect picnic.press("u") == before
+}
+
+test "a plan goes straight on if the rival has no room" {
+  var picnic = Picnic.new(["a^", "a.", "a^"])
+  expect picnic.press("\x1bp").contains("Loses 1 in 3 turns.")
+  _ = picnic.press("\r")
+  expect picnic.wait().contains("The county is yours, by 2 to 0!")
 }
