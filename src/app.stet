@@ -410,6 +410,16 @@ pub fn App.start_plan(edit self) {
   @phase = :watching(:you, plan.first_move(), 0)
 }
 
+// The plan's next move isn't made, even if it's already on show.
+pub fn App.stop_plan(edit self) {
+  claim never panics
+  claim @game == old @game and @running is none
+
+  if @running is none { return }
+  @running = none
+  if @game.turn == :you { @phase = choosing_phase(@game.board, @intended) }
+}
+
 pub fn App.set_autopilot(edit self, is_on: Bool) {
   claim never panics
   claim @game == old @game

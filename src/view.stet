@@ -84,6 +84,7 @@ fn handle_turn(edit app: App) {
     :watching(_, _, _) => {
       if ui.every("beat", beat) { app.beat() }
       if app.is_on_autopilot and is_any_pressed([:escape, :char('f')]) { app.set_autopilot(false) }
+      if app.running is not none and ui.is_pressed(:escape) { app.stop_plan() }
     }
     :over => {}
   }
@@ -222,6 +223,7 @@ fn key_help(app: App) -> List<(Str, Str)> {
     ]
     :snipping(_, _) => [("Arrows", "move scissors"), ("Enter", "snip"), ("Esc", "don't snip")]
     :watching(_, _, _) if app.is_on_autopilot => [("Esc", "take over")]
+    :watching(_, _, _) if app.running is not none => [("Esc", "stop the plan")]
     :watching(_, _, _) | :over => []
   }
 

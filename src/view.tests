@@ -966,3 +966,73 @@ test "a plan goes straight on if the rival has no room" {
   _ = picnic.press("\r")
   expect picnic.wait().contains("The county is yours, by 2 to 0!")
 }
+
+test "Esc stops a plan, and the unfolding by hand is undone apart from it" {
+  var picnic = Picnic.on_turn(3)
+  _ = picnic.press("p" + right + "\r")
+  picnic.wait_for_move()
+  expect picnic.scores() == (27, 26) and picnic.screen().contains("Esc    stop the plan")
+  _ = picnic.press("qn\x1b")
+  stopped = picnic.wait()
+  expect picnic.scores() == (27, 42) and stopped.contains("facing east, 6 deep: covers 23 squares.")
+  _ = picnic.press("\r")
+  picnic.skip_waiting()
+  expect picnic.scores() == (50, 78)
+  expect picnic.press("u") == stopped
+  _ = picnic.press("u")
+  expect picnic.scores() == (28, 26)
+}
+
+test "Esc stops a move that's on show, and leaves things as snips by hand would" {
+  var planned = Picnic.on_turn(3), by_hand = Picnic.on_turn(3)
+  _ = planned.press("\tp" + right + "\r\x1b")
+  expect planned.app == by_hand.app
+
+  _ = planned.press("p" + right + "\r")
+  for _ in 0..2 { planned.wait_for_move() }
+  expect by_hand.press(right + "++++").contains("facing east, 6 deep")
+  _ = by_hand.press("s\r")
+  expect planned.press("\x1b") == by_hand.wait() and planned.app == by_hand.app
+}
+
+test "a plan that you've stopped can't be spoiled" {
+  var picnic = Picnic.on_turn(4)
+  _ = picnic.press("ph\r")
+  picnic.wait_for_move()
+  _ = picnic.press("\x1b")
+  expect not picnic.wait().contains(spoiled)
+  expect picnic.scores() == (43, 62) and picnic.app.phase is :aiming(_)
+}
+
+test "a plan waits for the question, the rules and a small terminal, and then goes on" {
+  var picnic = Picnic.on_turn(3)
+  _ = picnic.press("p" + right + "\r")
+  for _ in 0..each(0..=2) { picnic.wait_for_move() }
+  before = copy picnic.app
+  (opener, closer, columns) =
+    each(("q", "n", 80), ("q", "\x1b", 80), ("?", "\x1b", 80), ("\x1bu", "", 79))
+  picnic.session.resize((columns, 24))
+  _ = picnic.press(opener)
+  for _ in 0..30 {
+    picnic.session.advance(1s)
+    _ = picnic.screen()
+  }
+
+  picnic.session.resize((80, 24))
+  _ = picnic.press(closer)
+  expect picnic.app == before
+  _ = picnic.wait()
+  expect picnic.scores() == (50, 78)
+}
+
+test "a running plan ignores every key but Esc, u, ? and q" {
+  var picnic = Picnic.on_turn(3)
+  _ = picnic.press("p" + right + "\r")
+  for _ in 0..each(0..=2) { picnic.wait_for_move() }
+  before = copy picnic.app
+  for key in all_keys() {
+    if key is "\x1b" | "u" | "?" | "q" { continue }
+    _ = picnic.press(key)
+    expect picnic.app == before
+  }
+}
