@@ -126,10 +126,16 @@ fn best_plan(board: Board) -> Plan {
 fn choosing_phase(board: Board, intended: Intent) -> Phase {
   proved require board.has_room(:you)
 
-  match intended {
-    :nothing => :aiming(opening_aim(board, none))
-    :strip(wanted) => :aiming(opening_aim(board, wanted))
-    :spoiled_plan => :planning(opening_aim(board, none), best_plan(board))
+  if intended is :strip(wanted) and aim.nearest(board, :you, wanted) is some(near) {
+    return :aiming(near)
+  }
+
+  largest = opening_aim(board, none)
+  is_stuck = board.refusal(:you, largest) is not none
+  if is_stuck or intended is :spoiled_plan {
+    :planning(largest, best_plan(board))
+  } else {
+    :aiming(largest)
   }
 }
 

@@ -174,7 +174,7 @@ test "the aim follows an edge whose corner was snipped off" {
 
 test "the scissors warn that a snip in a corner narrows the strip" {
   var picnic = Picnic.new(["aaa^..", "aaa..."])
-  expect picnic.press("++s").contains("This cuts a corner off")
+  expect picnic.press("\x1b++s").contains("This cuts a corner off")
   expect picnic.corner(6, 2) == ["::::8<[][][]", "::::→→░░░░░░"]
   expect picnic.press("\r").contains("3 deep: covers 3 squares")
 }
@@ -200,7 +200,7 @@ test "after a hinted snip makes a corner, the turn starts on the strip that it f
 
 test "a hinted snip shows the strip that it's for, and Esc goes back to a whole edge" {
   var picnic = Picnic.new(["a^", "a.", "a."])
-  _ = picnic.press("h")
+  expect picnic.press("\x1bh").contains("Snip here?")
   expect picnic.corner(2, 3) == [`8</\`, "→→░░", "→→░░"]
   expect picnic.press("\x1b").contains("Edge 1 of 1 facing east, 1 deep: refused")
   expect picnic.corner(2, 3) == ["!!><", "→→░░", "→→░░"]
@@ -230,7 +230,7 @@ test "the scissors stay on the map, cut only your cloth, and can be put down" {
 
 test "a hint points at a move, and leaves it to you" {
   var picnic = Picnic.new(["a^", "a.", "a^"])
-  expect picnic.press("h").contains("Snip here?") and picnic.app.game.board.score(:you) == 3
+  expect picnic.press("\x1bh").contains("Snip here?") and picnic.app.game.board.score(:you) == 3
   expect picnic.press("\rh\rh").contains("covers 1 square")
   _ = picnic.press("\r")
   expect picnic.corner(2, 3) == [`()/\`, "████", `()/\`]
@@ -569,7 +569,8 @@ test "a game in which you cut your blanket to rags ends, and the most cloth wins
   set_time_limit(120s)
   var picnic = Picnic.on(County.new(seed).board, :sleepy, seed), rng = random.new(seed)
   var hints_left = rng.below(10)
-  while picnic.app.phase is :aiming(_) {
+  while picnic.app.game.turn == :you {
+    picnic.app.leave_plans()
     if hints_left > 0 or rng.chance(0.3) {
       hints_left -= 1
       _ = picnic.press("h\r")
@@ -598,6 +599,7 @@ fn Picnic.aim(self) -> Strip {
 
 // Presses a key until the aim comes round to an edge that it has been at, and returns those edges.
 fn Picnic.tour(edit self, key: Str, visit: fn(edit Picnic)) -> Set<Edge> {
+  @app.leave_plans()
   var edges = Set<Edge>()
   loop {
     _ = @press(key)
@@ -651,8 +653,9 @@ test "a turn starts on the largest unfolding, with dots on all the others" (
 ) {
   board = each_position(seed, moves).board
   covers = model.every_unfolding(board, :you).map(after => squares_that_differ(board, after))
-  largest = covers.map(squares => squares.size).max() else return
   var picnic = Picnic.on(board)
+  expect picnic.screen().contains("Plan 1 of") == (covers.is_empty() and board.has_room(:you))
+  largest = covers.map(squares => squares.size).max() else return
   shown = picnic.map()
   expect shown.marked("░░").size == largest
   expect shown.marked("░░").union(shown.marked("· "))
@@ -662,7 +665,8 @@ test "a turn starts on the largest unfolding, with dots on all the others" (
 test "hinted snips lead back to their strip, if the rival leaves it alone" (seed: u16) {
   set_time_limit(120s)
   var app = App.new(County.new(seed), :sleepy)
-  while app.phase is :aiming(_) {
+  while app.game.turn == :you {
+    app.leave_plans()
     plan = rival.choose_plan(app.game.board, :you, :keen) else panic("you have room")
     app.hint()
     if plan.snips.is_empty() { app.unfold() } else { app.snip() }
@@ -694,10 +698,15 @@ test "however you come back to a turn, it starts as it first did" (seed: u16, mo
   var picnic = Picnic.on(each_position(seed, moves, scatter_span: 9).board, :sleepy)
   var rng = random.new(seed), starts = List<(Game, Text)>()
   picnic.skip_waiting()
-  while starts.size < 6 and picnic.app.phase is :aiming(_) {
+  while starts.size < 6 and picnic.app.game.turn == :you {
     (position, screen) = (copy picnic.app.game, picnic.screen())
     expect picnic.press("\tff") == screen
     starts.push((position, screen))
+    picnic.app.leave_plans()
+    if rng.chance(0.4) {
+      _ = picnic.press("p" + "\t".repeat(rng.below(4)) + "+\r")
+      picnic.skip_waiting()
+    }
 
     // An unfolding may be refused, and then the turn goes on.
     while picnic.app.game == position {
@@ -757,6 +766,7 @@ test "the new cloth that's shown under the scissors is what the snip leaves" (
   var picnic = Picnic.on(board), rng = random.new(seed)
   for _ in 0..8 {
     if picnic.app.phase is :over { return }
+    picnic.app.leave_plans()
     _ = picnic.press("\t".repeat(rng.below(4)) + "+".repeat(rng.below(3)))
     in_strip = cloth_of(picnic.app.game.board, :you).filter(square => picnic.aim().has(square))
     picnic.hold_scissors_over(rng.choice(in_strip) else panic("a strip has cloth"))
@@ -775,6 +785,7 @@ test "an unfolding is reported by its size, and a parish that it lands in" (
   board = each_position(seed, moves).board
   if not board.has_room(:you) { return }
   var app = Picnic.on(board, :sleepy, seed).app
+  app.leave_plans()
   for _ in app.choices() {
     var after = copy app
     after.unfold()
@@ -824,8 +835,7 @@ test "p shows the best plan, and doesn't get the game under way" {
 
 test "a plan is drawn as its strip, its new cloth and its scissors" {
   var picnic = Picnic.new(["aa^.", "aa..", "aa.^", "aa.."])
-  _ = picnic.press("\x1b")
-  expect picnic.press("p+").contains("8< to be snipped")
+  expect picnic.press("+").contains("8< to be snipped")
   expect picnic.corner(4, 4) == [`██8</\  `, "::→→░░░░", `8<→→░░/\`, "::→→░░░░"]
 }
 
@@ -954,7 +964,7 @@ test "a spoiled plan stops, and the turn starts on the best plan, however you co
 test "a plan that's spoiled with your last room just stops" {
   var picnic = Picnic.new(["a^~", "a.R", "a^~", each("~~~", "~~~R.")])
   before = picnic.screen()
-  _ = picnic.press("\x1bp\r")
+  _ = picnic.press("\r")
   after = picnic.wait()
   expect after.contains("Neither of you can unfold") and not after.contains("your plan")
   expect picnic.press("u") == before
@@ -962,7 +972,7 @@ test "a plan that's spoiled with your last room just stops" {
 
 test "a plan goes straight on if the rival has no room" {
   var picnic = Picnic.new(["a^", "a.", "a^"])
-  expect picnic.press("\x1bp").contains("Loses 1 in 3 turns.")
+  expect picnic.screen().contains("Loses 1 in 3 turns.")
   _ = picnic.press("\r")
   expect picnic.wait().contains("The county is yours, by 2 to 0!")
 }
@@ -1035,4 +1045,42 @@ test "a running plan ignores every key but Esc, u, ? and q" {
     _ = picnic.press(key)
     expect picnic.app == before
   }
+}
+
+test "a turn starts on the best plan if no unfolding fits" {
+  var picnic = Picnic.on_turn(9)
+  start = picnic.screen()
+  expect picnic.scores() == (87, 108) and picnic.scissors() == [(4, 7)]
+  expect start.contains("Plan 1 of 6, facing north, 6 deep: 1 snip, covers 18 squares.")
+  expect picnic.press("ff") == start and picnic.press("\t\r\x1b") == start
+  aiming = picnic.press("\x1b")
+  expect aiming.contains("Edge 1 of 2 facing north, 1 deep: refused, as it hits a steeple.")
+  expect picnic.press("s\x1b") == aiming
+  _ = picnic.press("p\r")
+  expect picnic.wait().contains("Plan 1 of 6, facing east, 5 deep: 1 snip, covers 10 squares.")
+  expect picnic.scores() == (104, 120) and picnic.press("u") == start
+}
+
+test "after a snip, a turn starts on a plan only if the snip's strip is gone" {
+  var picnic = Picnic.new(["a^", "a.", "a^"])
+  expect picnic.press("s\r").contains("Edge 1 of 1 facing east, 1 deep: refused")
+  picnic = Picnic.new(["a^", "a.", "a^", "~~", "a."])
+  expect picnic.press("s\r").contains("Plan 1 of 1, facing east, 1 deep: 2 snips")
+}
+
+test "Enter alone plays a whole game" {
+  var picnic = Picnic.on(County.new(14).board, number: 14)
+  for press in 1..=17 {
+    _ = picnic.press("\r")
+    picnic.skip_waiting()
+    if press == 12 {
+      expect picnic.screen().contains(spoiled) and picnic.scores() == (133, 163)
+    }
+  }
+
+  expect picnic.scores() == (144, 228)
+  expect words(picnic.screen())
+    == ["Plan 1 of 1, facing south, 1 deep: 2 snips, covers 1 square.", "Loses 1 in 3 turns."]
+  _ = picnic.press("\r")
+  expect picnic.wait().contains("Your rival takes the county, by 237 to 143.")
 }
