@@ -129,7 +129,7 @@ fn each_idle_key() -> Str {
 test "keys do the same however fast they arrive" {
   run_as_written()  // Both runs have to get all of their keys.
   set_time_limit(120s)
-  keys = [each("\t", "s", "?"), each_idle_key(), each_idle_key()]
+  keys = [each("\t", "s", "p", "?"), each_idle_key(), each_idle_key()]
   expect screen_after(keys, gap: 1ms) == screen_after(keys, gap: 1s)
 }
 
@@ -144,5 +144,16 @@ test "keys that arrive together with q go to the question, and then to the game"
   Env.arguments = ["--county", "11"]
   Stdin.after(1s, keys)
   Stdin.after(10s, "\x03")
+  expect main() == 130 and last_screen(Stdout.out).contains(expected)
+}
+
+test "a plan plays itself out by the clock, unless an Esc comes right behind it" {
+  run_as_written()
+  (keys, expected) = each(("p\x1b[C\r", "Rival   78"), ("p\x1b[C\r\x1b\t", "You     28"))
+  Env.arguments = ["--county", "11"]
+  Stdin.after(1s, "\r")
+  Stdin.after(4s, "\r")
+  Stdin.after(7s, keys)
+  Stdin.after(15s, "\x03")
   expect main() == 130 and last_screen(Stdout.out).contains(expected)
 }

@@ -432,6 +432,8 @@ const some_keys: List<Text> = [
   "\r",
   "s",
   "\x1b",
+  "p",
+  "p",
   "h",
   "f",
   "u",
@@ -1083,4 +1085,81 @@ test "Enter alone plays a whole game" {
     == ["Plan 1 of 1, facing south, 1 deep: 2 snips, covers 1 square.", "Loses 1 in 3 turns."]
   _ = picnic.press("\r")
   expect picnic.wait().contains("Your rival takes the county, by 237 to 143.")
+}
+
+// Opens the plans, and presses some of the keys that look through them.
+fn Picnic.browse_plans(edit self, edit rng: random.Rng) -> Text {
+  keys = [up, down, left, right, "\t", back_tab, "+", "++", "-", "h"]
+  if @app.phase is :aiming(_) { _ = @press("p") }
+  for _ in 0..rng.below(6) { _ = @press(keys[rng.below(keys.size)]) }
+  @screen()
+}
+
+test "there's always a plan to look at, it's drawn as the model has it, and nothing changes" (
+  seed: u16,
+  moves: Moves,
+) {
+  set_time_limit(120s)
+  board = each_position(seed, moves, scatter_span: 12).board
+  if not board.has_room(:you) { return }
+  var picnic = Picnic.on(board), rng = random.new(seed)
+  picnic.app.leave_plans()
+  before = (picnic.press("\t+"), copy picnic.app)
+  offered = model.every_plan(board, :you).values().flat_map(depths => depths)
+  for _ in 0..4 {
+    screen = picnic.browse_plans(edit rng)
+    shown = picnic.map()
+    :planning(_, plan) = picnic.app.phase else panic("no plan is on show in {screen}")
+    expect offered.has(plan) and not screen.contains("…") and not screen.contains("><")
+    expect shown.marked("8<") == Set.of(plan.snips) and shown.marked("░░") == Set.of(plan.covered)
+  }
+
+  expect (picnic.press("p"), picnic.app) == before
+}
+
+// Plays the plan that's on show, and checks each move against what the screen promised.
+fn Picnic.play_as_shown(edit self) {
+  (promise, shown) = (words(@screen())[1], @map())
+  (holes, new_cloth) = (shown.marked("8<"), shown.marked("░░"))
+  start = @scores().0
+  var turns = 0
+  _ = @press("\r")
+  while turns <= holes.size {
+    before = copy @app.game
+    if new_cloth.any(square => before.board.at(square) != :meadow) {
+      @skip_waiting()
+      expect cloth_of(@app.game.board, :you) == cloth_of(before.board, :you)
+      expect @screen().contains(spoiled) == before.board.has_room(:you)
+      return
+    }
+
+    expect @app.phase is :watching(_, _, _)
+    while @app.game == before { @app.beat() }
+    if before.turn == :rival { continue }
+    turns += 1
+    changed = squares_that_differ(before.board, @app.game.board)
+    if turns <= holes.size {
+      expect changed.size == 1 and holes.has_all(changed)
+    } else {
+      expect changed == new_cloth
+    }
+  }
+
+  gain = @scores().0 - start
+  expect promise.starts_with(
+    "{if gain < 0 { "Loses" } else { "Gains" }} {gain.abs()} in {turns} turn"
+  )
+  @skip_waiting()
+  expect @scores().0 == start + gain and not @screen().contains(spoiled)
+}
+
+test "a plan does just what was shown, or stops as soon as it's spoiled" (seed: u16, moves: Moves) {
+  set_time_limit(120s)
+  board = each_position(seed, moves, scatter_span: 12).board
+  var picnic = Picnic.on(board, :sleepy), rng = random.new(seed)
+  for _ in 0..5 {
+    if picnic.app.game.turn != :you { return }
+    _ = picnic.browse_plans(edit rng)
+    picnic.play_as_shown()
+  }
 }

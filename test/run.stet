@@ -1,5 +1,6 @@
 // Types into the built program, PROGRAM, on a terminal of its own, and checks what it draws.
-// It unfolds once, asks to quit but plays on, and then has the computer play the whole game out.
+// It carries out a plan and undoes it, unfolds once, asks to quit but plays on, and then has the
+// computer play the whole game out.
 import exec
 import net
 import settings
@@ -28,6 +29,10 @@ fn main() {
   terminal = Exec.stream(child, :input) else panic("it has no terminal")
   var screen = tui.Pane.new(80, 24, 0)
   wait_for(terminal, edit screen, "You      8")
+  terminal.add("p\r".bytes)
+  wait_for(terminal, edit screen, "Your rival")
+  terminal.add("u".bytes)
+  wait_for(terminal, edit screen, "Yours is the red blanket")
   terminal.add("\r".bytes)
   wait_for(terminal, edit screen, "You unfolded")
   wait_for(terminal, edit screen, "finish for me")
