@@ -62,6 +62,8 @@ pub type App {
   past: List<Snapshot> = [],
 }
   claim suits(@phase, @game)
+  claim can_go_on(@running, @game.board) and keeps_to(@running, @phase, @game)
+  claim if @running?.has_moved == true { @past.size > 0 }
 
 // The user only ever aims at a strip that's on offer, and the computer only shows a legal move.
 spec fn suits(phase: Phase, position: Game) -> Bool {
@@ -75,6 +77,18 @@ spec fn suits(phase: Phase, position: Game) -> Bool {
       position.turn == player and is_legal(position.board, player, move) and beats >= 0
     :over => position.turn is none
   }
+}
+
+// A plan only runs for as long as it can be finished as it was shown.
+spec fn can_go_on(running: Running?, board: Board) -> Bool {
+  plan = running else return true
+  plan.rest.is_sound(board, :you)
+}
+
+// While a plan runs, each of the user's turns shows its next move.
+spec fn keeps_to(running: Running?, phase: Phase, position: Game) -> Bool {
+  (some(plan), some(:you)) = (running, position.turn) else return true
+  phase is :watching(:you, move, _) and move == plan.rest.first_move()
 }
 
 pub fn App.new(take county: County, skill: Skill) -> App {
@@ -118,6 +132,7 @@ spec fn comes_back_to(phase: Phase, board: Board, intended: Intent) -> Bool {
 
 fn best_plan(board: Board) -> Plan {
   proved require board.has_room(:you)
+  claim result.is_sound(board, :you)
 
   planner.choices(board).first() else panic("a player with room has a plan")
 }
@@ -146,11 +161,16 @@ fn opening_phase(
   intended: Intent,
   running: Running?,
 ) -> Phase {
+  proved require can_go_on(running, game.board)
   claim suits(result, game) and comes_back_to(result, game.board, intended)
+  claim keeps_to(running, result, game)
 
   match game.turn {
     none => :over
-    some(:you) if running is some(plan) => :watching(:you, plan.rest.first_move(), 0)
+    some(:you) if running is some(plan) => {
+      proof plans.a_plan_starts_legally(game.board, :you, plan.rest)
+      :watching(:you, plan.rest.first_move(), 0)
+    }
     some(:you) if not is_on_autopilot => choosing_phase(game.board, intended)
     some(player) => :watching(player, computer_plan(game.board, player, skill).first_move(), 0)
   }
@@ -158,6 +178,7 @@ fn opening_phase(
 
 fn App.play(edit self, player: Player, move: Move) {
   proved require @game.turn == player
+  proved require if player is :you and @running is some(plan) { move == plan.rest.first_move() }
   claim never panics
   claim succeeds == is_legal((old @game).board, player, move)
   claim if fails { identical(self, old self) }
@@ -177,7 +198,7 @@ fn App.play(edit self, player: Player, move: Move) {
   before = Snapshot { game: @game, last_deeds: @last_deeds, intended: @intended }
   score_before = @game.board.score(player)
   @game.play(move)
-  match (player, @running) {
+  match (player, copy @running) {
     (:you, none) => {
       @past.push(before)
       @intended = if @phase is :snipping(strip, _) { :strip(strip) } else { :nothing }
@@ -186,11 +207,19 @@ fn App.play(edit self, player: Player, move: Move) {
       if not plan.has_moved { @past.push(before) }
       @intended = if move is :snip(_) { :strip(plan.rest.strip) } else { :nothing }
       @running = plan.rest.after_first_move().map(rest => Running { rest, has_moved: true })
+      if @running is some(next) {
+        proof plans.a_snip_leaves_the_rest_sound(
+          before.game.board, @game.board, :you, plan.rest, next.rest,
+        )
+      }
     }
     (:rival, some(plan)) if plan.rest.is_spoiled(@game.board) => {
       (@intended, @running) = (:spoiled_plan, none)
     }
-    (:rival, _) => {}
+    (:rival, some(plan)) => {
+      proof plans.an_unspoiled_plan_stays_sound(before.game.board, @game.board, :you, plan.rest)
+    }
+    (:rival, none) => {}
   }
 
   @last_deeds[player] = match move {
@@ -413,7 +442,7 @@ pub fn App.start_plan(edit self) {
 
   :planning(_, plan) = @phase else return
   @running = Running { rest: plan, has_moved: false }
-  @phase = :watching(:you, plan.first_move(), 0)
+  @phase = opening_phase(@game, @skill, @is_on_autopilot, @intended, @running)
 }
 
 // The plan's next move isn't made, even if it's already on show.

@@ -9,6 +9,9 @@ const any_number_of_snips = map_width * map_height
 // The same plan, with its snips nearest the edge first, and then in reading order. The computer's
 // own plans make both corners first.
 pub fn in_playing_order(plan: Plan) -> Plan {
+  claim result.strip == plan.strip and result.covered == plan.covered
+  claim is_permutation(result.snips, plan.snips)
+
   facing = plan.strip.edge.facing
   snips = plan.snips.sorted_by(hole => (-facing.dx * hole.x - facing.dy * hole.y, hole.y, hole.x))
   Plan { ..plan, snips }
@@ -17,6 +20,8 @@ pub fn in_playing_order(plan: Plan) -> Plan {
 // A stretch's plan at each depth that's on offer, thinnest first.
 pub fn depths(board: Board, stretch: Edge) -> List<Plan> {
   proved require plans.is_inland(stretch) and plans.is_stretch(board, :you, :open_hem, stretch)
+  claim every plan in result { plan.strip.edge == stretch and plan.is_sound(board, :you) }
+  claim not result.is_empty()
 
   plans.plans_behind(board, :you, stretch, any_number_of_snips).map(in_playing_order)
 }
@@ -28,9 +33,27 @@ fn rank(plan: Plan) -> (F64, Int) {
   (-worth, plan.turns())
 }
 
+fn at_best_depth(board: Board, stretch: Edge) -> Plan {
+  proved require plans.is_inland(stretch) and plans.is_stretch(board, :you, :open_hem, stretch)
+  claim result.strip.edge == stretch and result.is_sound(board, :you)
+
+  depths(board, stretch).min_by(rank) else panic("a stretch's first row covers something")
+}
+
 // Each of the user's stretches at its best depth, with the best first.
 pub fn choices(board: Board) -> List<Plan> {
+  claim never panics
+  claim every plan in result { plan.is_sound(board, :you) }
+  claim every edge: Edge {
+    if plans.is_inland(edge) and plans.is_stretch(board, :you, :open_hem, edge) {
+      any plan in result { plan.strip.edge == edge }
+    }
+  }
+
+  claim if board.has_room(:you) { not result.is_empty() }
+
+  proof plans.room_means_a_run(board, :you, :open_hem)
   plans.stretches(board, :you, :open_hem)
-    .filter_map(stretch => depths(board, stretch).min_by(rank))
+    .map(stretch => at_best_depth(board, stretch))
     .sorted_by(rank)
 }

@@ -172,7 +172,7 @@ pub fn cloth_behind(board: Board, player: Player, edge: Edge, distance: Int) -> 
       == (is_in_row(edge, distance, square) and board.at(square).is_cloth_of(player))
   }
 
-  claim result.all_distinct(square => square)
+  claim result.all_distinct(square => square) and result.size <= map_width
 
   var squares = List<Square>()
   for lane in edge.first..edge.last + 1 {
@@ -217,11 +217,32 @@ spec fn needs_snip(board: Board, player: Player, edge: Edge, rows: Int, square: 
       and board.at(edge.reflect(square)) != :meadow)
 }
 
-// A sound plan snips just the squares that it has to, once each.
+// Whether a strip of this many rows would cover this square, once its snips have been made.
+spec fn would_cover(board: Board, player: Player, edge: Edge, rows: Int, square: Square) -> Bool {
+  board.at(square) == :meadow
+    and board.at(edge.reflect(square)).is_cloth_of(player)
+    and edge.first <= edge.lane_of(square) <= edge.last
+    and 0 <= edge.distance_behind(edge.reflect(square)) < rows
+}
+
+// Whether the strip's farthest row has any of the player's cloth that would land on open meadow.
+spec fn ends_in_new_cloth(board: Board, player: Player, strip: Strip) -> Bool {
+  any square: Square {
+    is_in_row(strip.edge, strip.depth - 1, square)
+      and board.at(square).is_cloth_of(player)
+      and board.at(strip.edge.reflect(square)) == :meadow
+  }
+}
+
+// A sound plan lists just the squares that it has to snip, and those that it covers, once each.
 pub spec fn Plan.is_sound(self, board: Board, player: Player) -> Bool {
   is_inland(@strip.edge)
     and is_stretch(board, player, :open_hem, @strip.edge)
-    and ends_in_cloth(board, player, @strip)
+    and ends_in_new_cloth(board, player, @strip)
+    and @covered.all_distinct(square => square)
+    and every square: Square {
+      @covered.has(square) == would_cover(board, player, @strip.edge, @strip.depth, square)
+    }
     and @snips.all_distinct(square => square)
     and every square: Square {
       @snips.has(square) == needs_snip(board, player, @strip.edge, @strip.depth, square)
@@ -231,8 +252,10 @@ pub spec fn Plan.is_sound(self, board: Board, player: Player) -> Bool {
 // A plan for each depth whose farthest row covers something, thinnest first.
 pub fn plans_behind(board: Board, player: Player, edge: Edge, max_snips: SnipLimit) -> List<Plan> {
   proved require is_inland(edge) and is_stretch(board, player, :open_hem, edge)
-  claim every plan in result { plan.is_sound(board, player) }
-  claim if is_one_run(board, player, :open_hem, edge) { not result.is_empty() }
+  claim every plan in result { plan.strip.edge == edge and plan.is_sound(board, player) }
+  claim if is_one_run(board, player, :open_hem, edge) or max_snips >= map_width + 2 {
+    not result.is_empty()
+  }
 
   var found = List<Plan>(), snips = List<Square>(), covered = List<Square>()
 
@@ -248,11 +271,21 @@ pub fn plans_behind(board: Board, player: Player, edge: Edge, max_snips: SnipLim
       snips.has(square) == needs_snip(board, player, edge, distance, square)
     }
 
-    invariant if distance == 0 { snips.size <= 2 } else { not is_all_open or not found.is_empty() }
+    invariant covered.all_distinct(square => square)
+    invariant every square: Square {
+      covered.has(square) == would_cover(board, player, edge, distance, square)
+    }
+
+    invariant if distance == 0 {
+      snips.size <= 2
+    } else if is_all_open or max_snips >= map_width + 2 {
+      not found.is_empty()
+    }
 
     row = cloth_behind(board, player, edge, distance)
     covered_before = covered.size
     spec snips_before = snips
+    spec nearer_cloth = covered
     for index, square in row {
       invariant snips.all_distinct(snip => snip)
       invariant every other: Square {
@@ -261,6 +294,16 @@ pub fn plans_behind(board: Board, player: Player, edge: Edge, max_snips: SnipLim
             or (row[..index].has(other) and board.at(edge.reflect(other)) != :meadow))
       }
 
+      invariant covered.all_distinct(other => other)
+      invariant every other: Square {
+        covered.has(other)
+          == (nearer_cloth.has(other)
+            or (board.at(other) == :meadow and row[..index].has(edge.reflect(other))))
+      }
+
+      invariant covered.size >= covered_before
+      invariant (covered.size > covered_before)
+        == any other in row[..index] { board.at(edge.reflect(other)) == :meadow }
       invariant snips.size + covered.size == snips_before.size + covered_before + index
       invariant if is_all_open and distance == 0 { snips.size == snips_before.size }
 
