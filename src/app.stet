@@ -176,6 +176,40 @@ fn opening_phase(
   }
 }
 
+// Whether the user has made the plan's next move. Each snip costs 1 and is crossed off, and then
+// the unfolding covers just the squares that were shown. So the gain and the turns are as stated.
+spec fn is_one_move_on(after: App, before: Board, plan: Plan) -> Bool {
+  board = after.game.board
+  gain = board.score(:you) - before.score(:you)
+  if plan.snips.first() is some(hole) {
+    Running { rest, has_moved } = after.running else return false
+    is_moved(board, before, :you, :snip(hole))
+      and gain == -1
+      and has_moved
+      and rest.snips == plan.snips[1..]
+      and rest.strip == plan.strip
+      and rest.covered == plan.covered
+      and after.intended == :strip(plan.strip)
+  } else {
+    gain == plan.covered.size and after.running is none and every square: Square {
+      if plan.covered.has(square) {
+        board.at(square).is_cloth_of(:you)
+      } else {
+        board.at(square) == before.at(square)
+      }
+    }
+  }
+}
+
+// Whether the plan has stopped if one of its squares is taken, and is otherwise just as it was.
+spec fn stops_only_if_spoiled(after: App, plan: Running) -> Bool {
+  if every square in plan.rest.covered { after.game.board.at(square) == :meadow } {
+    after.running == plan
+  } else {
+    after.running is none and after.intended == :spoiled_plan
+  }
+}
+
 fn App.play(edit self, player: Player, move: Move) {
   proved require @game.turn == player
   proved require if player is :you and @running is some(plan) { move == plan.rest.first_move() }
@@ -191,9 +225,16 @@ fn App.play(edit self, player: Player, move: Move) {
     @past.size == (old @past).size + 1 and @past.last()?.game == old @game
   }
 
-  claim if player is :rival and old @running is none { @intended == old @intended }
+  claim if player is :rival and @running == old @running { @intended == old @intended }
   claim if succeeds and old @phase is :snipping(strip, _) { @intended == :strip(strip) }
   claim if succeeds { comes_back_to(@phase, @game.board, @intended) }
+  claim if succeeds {
+    match (player, old @running) {
+      (_, none) => @running is none
+      (:you, some(plan)) => is_one_move_on(self, (old @game).board, plan.rest)
+      (:rival, some(plan)) => stops_only_if_spoiled(self, plan)
+    }
+  }
 
   before = Snapshot { game: @game, last_deeds: @last_deeds, intended: @intended }
   score_before = @game.board.score(player)
@@ -211,6 +252,8 @@ fn App.play(edit self, player: Player, move: Move) {
         proof plans.a_snip_leaves_the_rest_sound(
           before.game.board, @game.board, :you, plan.rest, next.rest,
         )
+      } else {
+        proof plans.the_unfolding_covers_as_planned(before.game.board, :you, plan.rest)
       }
     }
     (:rival, some(plan)) if plan.rest.is_spoiled(@game.board) => {
@@ -375,16 +418,26 @@ pub fn App.hint(edit self) {
   }
 }
 
+// Whether nothing has changed but which plan is on show, not even the aim to go back to.
+spec fn App.has_only_looked(self, before: App) -> Bool {
+  identical(self, App { ..before, phase: @phase }) and match before.phase {
+    :planning(strip, _) => @phase is :planning(kept, _) and kept == strip
+    else => @phase == before.phase
+  }
+}
+
 pub fn App.show_plans(edit self) {
   claim never panics
-  claim @game == old @game
+  claim identical(self, App { ..old self, phase: @phase })
+  claim if old @phase is :aiming(strip) { @phase is :planning(kept, _) and kept == strip }
 
   if @phase is :aiming(strip) { @phase = :planning(strip, best_plan(@game.board)) }
 }
 
 pub fn App.leave_plans(edit self) {
   claim never panics
-  claim @game == old @game
+  claim identical(self, App { ..old self, phase: @phase })
+  claim if old @phase is :planning(strip, _) { @phase == :aiming(strip) }
 
   if @phase is :planning(strip, _) { @phase = :aiming(strip) }
 }
@@ -400,7 +453,7 @@ fn App.cycle_plans(edit self, choices: [Plan], steps: Steps) {
 
 pub fn App.step_through_plans(edit self, steps: Steps) {
   claim never panics
-  claim @game == old @game
+  claim @has_only_looked(old self)
 
   @cycle_plans(@plan_choices(), steps)
 }
@@ -408,7 +461,7 @@ pub fn App.step_through_plans(edit self, steps: Steps) {
 // Shows the next plan that faces this way, if there is one.
 pub fn App.face_plan(edit self, direction: Direction) {
   claim never panics
-  claim @game == old @game
+  claim @has_only_looked(old self)
 
   @cycle_plans(@plan_choices().filter(choice => choice.strip.edge.facing == direction), 1)
 }
@@ -416,7 +469,7 @@ pub fn App.face_plan(edit self, direction: Direction) {
 // Shows the same stretch at the next depth on offer, or the one before if `steps` is negative.
 pub fn App.deepen_plan(edit self, steps: Steps) {
   claim never panics
-  claim @game == old @game
+  claim @has_only_looked(old self)
 
   :planning(strip, plan) = @phase else return
   ahead = planner.depths(@game.board, plan.strip.edge)
@@ -429,7 +482,7 @@ pub fn App.deepen_plan(edit self, steps: Steps) {
 // Shows the whole plan that the computer would choose.
 pub fn App.hint_plan(edit self) {
   claim never panics
-  claim @game == old @game
+  claim @has_only_looked(old self)
 
   :planning(strip, _) = @phase else return
   @phase = :planning(strip, planner.in_playing_order(computer_plan(@game.board, :you, @skill)))
@@ -439,6 +492,7 @@ pub fn App.hint_plan(edit self) {
 pub fn App.start_plan(edit self) {
   claim never panics
   claim @game == old @game
+  claim if old @phase is :planning(_, plan) { @running == Running { rest: plan, has_moved: false } }
 
   :planning(_, plan) = @phase else return
   @running = Running { rest: plan, has_moved: false }
@@ -512,9 +566,17 @@ pub fn App.beat(edit self) {
     or (old @phase is :watching(player, move, _)
       and is_moved(@game.board, (old @game).board, player, move))
   claim if old @phase is :watching(:rival, _, _) {
-    (@intended == old @intended or old @running is not none)
+    (@intended == old @intended or @running != old @running)
       and comes_back_to(@phase, @game.board, @intended)
   }
+
+  // A plan moves on with each of the user's moves, and stops only if the rival spoils it.
+  claim (@game == old @game and @running == old @running)
+    or match ((old @game).turn, old @running) {
+      (_, none) => @running is none
+      (some(:you), some(plan)) => is_one_move_on(self, (old @game).board, plan.rest)
+      (_, some(plan)) => stops_only_if_spoiled(self, plan)
+    }
 
   :watching(player, move, beats) = @phase else return
   opening = if move is :unfold(strip) { Int(strip.depth) } else { 1 }

@@ -1,5 +1,5 @@
 // Finds what a player could unfold, now or after some snips.
-import ./board { Board, Player, meadow_means_room }
+import ./board { Board, Player, meadow_means_room, new_cloth_is_as_large }
 import ./game { Move }
 import ./geometry { Depth, Direction, Edge, Lane, Line, Square, Strip, map_height, map_width }
 

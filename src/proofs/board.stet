@@ -56,6 +56,22 @@ proof fn mirror_image_is_as_large(board: Board, player: Player, strip: Strip) {
   )
 }
 
+pub proof fn new_cloth_is_as_large(board: Board, player: Player, strip: Strip, covered: [Square]) {
+  require board.refusal(player, strip) is none, covered.all_distinct(square => square)
+  require every square: Square {
+    covered.has(square)
+      == (square.is_on_map() and board.lifts(player, strip, strip.edge.reflect(square)))
+  }
+
+  claim covered.size == board.cloth_in(player, strip)
+
+  mirror_image_is_as_large(board, player, strip)
+  each_square_counts_once()
+  landed = map_squares().filter(square => board.lifts(player, strip, image(strip, square)))
+  pigeonhole(covered, square => square, landed)
+  pigeonhole(landed, square => square, covered)
+}
+
 proof fn unfolding_adds_its_cloth(
   before: Board,
   after: Board,

@@ -285,3 +285,29 @@ pub proof fn an_unspoiled_plan_stays_sound(
 
   a_strip_keeps_its_shape(before, after, player, plan.strip)
 }
+
+// Once its snips are made, a plan's strip has one square of cloth for each square that it lists.
+pub proof fn the_unfolding_covers_as_planned(board: Board, player: Player, plan: Plan) {
+  require plan.is_sound(board, player), plan.snips.is_empty()
+  claim every square: Square {
+    if square.is_on_map() {
+      plan.covered.has(square) == board.lifts(player, plan.strip, plan.strip.edge.reflect(square))
+    }
+  }
+
+  claim board.cloth_in(player, plan.strip) == plan.covered.size
+
+  snips_free_the_strip(board, board, player, plan)
+  prove every square: Square {
+    if square.is_on_map() {
+      plan.covered.has(square) == board.lifts(player, plan.strip, plan.strip.edge.reflect(square))
+    }
+  } by {
+    prove not board.snags(player, plan.strip, plan.strip.edge.reflect(square))
+    prove plan.covered.has(square)
+      == would_cover(board, player, plan.strip.edge, plan.strip.depth, square)
+    cases plan.strip.edge.facing
+  }
+
+  new_cloth_is_as_large(board, player, plan.strip, plan.covered)
+}
