@@ -271,7 +271,6 @@ pub fn plans_behind(board: Board, player: Player, edge: Edge, max_snips: SnipLim
       snips.has(square) == needs_snip(board, player, edge, distance, square)
     }
 
-    invariant covered.all_distinct(square => square)
     invariant every square: Square {
       covered.has(square) == would_cover(board, player, edge, distance, square)
     }
@@ -301,13 +300,9 @@ pub fn plans_behind(board: Board, player: Player, edge: Edge, max_snips: SnipLim
             or (board.at(other) == :meadow and row[..index].has(edge.reflect(other))))
       }
 
-      invariant covered.size >= covered_before
       invariant (covered.size > covered_before)
         == any other in row[..index] { board.at(edge.reflect(other)) == :meadow }
-      invariant snips.size + covered.size == snips_before.size + covered_before + index
-      invariant if is_all_open and distance == 0 { snips.size == snips_before.size }
 
-      prove row.has(square)
       prove if is_all_open {
         crossing(board, player, edge.facing, edge.line, edge.lane_of(square)) == :open_hem
       }
@@ -323,7 +318,6 @@ pub fn plans_behind(board: Board, player: Player, edge: Edge, max_snips: SnipLim
 
     if snips.size > max_snips { break }
     if covered.size > covered_before {
-      prove row.has(row[0])
       plan = Plan { snips, strip: Strip { edge, depth: Depth(distance + 1) }, covered }
       found.push(plan)
     }

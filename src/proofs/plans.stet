@@ -156,6 +156,8 @@ proof fn a_strip_keeps_its_shape(before: Board, after: Board, player: Player, st
     now is :no_cloth | :blocked_hem or now == crossing(before, player, edge.facing, edge.line, lane)
   } by {
     prove is_nothing_new(before, after, player, edge.behind(lane, 0))
+
+    // A crossing also depends on the square in front.
     prove is_nothing_new(before, after, player, edge.ahead(lane, 0))
   }
 
@@ -196,24 +198,10 @@ proof fn other_snips_are_still_needed(
 
   // The hole is behind the edge, so nothing in front has changed.
   edge = strip.edge
-  prove edge.distance_behind(hole) >= 0
-  prove every other: Square {
-    if edge.distance_behind(other) < 0 { after.at(other) == before.at(other) }
-  }
-
-  prove every lane in [edge.first - 1, edge.last + 1] {
-    after.has_hem(player, edge, lane)
-      == (before.has_hem(player, edge, lane) and edge.behind(lane, 0) != hole)
-  } by {
-    prove edge.distance_behind(edge.ahead(lane, 0)) < 0
-    prove after.at(edge.ahead(lane, 0)) == before.at(edge.ahead(lane, 0))
-  }
-
   prove if square.is_on_map() and edge.distance_behind(square) >= 0 {
     after.at(edge.reflect(square)) == before.at(edge.reflect(square))
   } by {
     prove edge.distance_behind(edge.reflect(square)) < 0
-    cases edge.facing
   }
 }
 
@@ -233,20 +221,12 @@ pub proof fn a_snip_leaves_the_rest_sound(
 
   (Strip { edge, depth }, hole) = (plan.strip, plan.snips[0])
   prove plan.snips.has(hole) and needs_snip(before, player, edge, depth, hole)
-  prove every square: Square {
-    rest.snips.has(square) == (plan.snips.has(square) and square != hole)
-  }
 
   prove every square: Square {
     needs_snip(after, player, edge, depth, square)
       == (needs_snip(before, player, edge, depth, square) and square != hole)
   } by {
     other_snips_are_still_needed(before, after, player, plan.strip, hole, square)
-  }
-
-  prove every square: Square {
-    would_cover(after, player, edge, depth, square)
-      == would_cover(before, player, edge, depth, square)
   }
 
   a_strip_keeps_its_shape(before, after, player, plan.strip)
@@ -298,16 +278,5 @@ pub proof fn the_unfolding_covers_as_planned(board: Board, player: Player, plan:
   claim board.cloth_in(player, plan.strip) == plan.covered.size
 
   snips_free_the_strip(board, board, player, plan)
-  prove every square: Square {
-    if square.is_on_map() {
-      plan.covered.has(square) == board.lifts(player, plan.strip, plan.strip.edge.reflect(square))
-    }
-  } by {
-    prove not board.snags(player, plan.strip, plan.strip.edge.reflect(square))
-    prove plan.covered.has(square)
-      == would_cover(board, player, plan.strip.edge, plan.strip.depth, square)
-    cases plan.strip.edge.facing
-  }
-
   new_cloth_is_as_large(board, player, plan.strip, plan.covered)
 }
