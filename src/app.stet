@@ -124,10 +124,10 @@ fn computer_plan(board: Board, player: Player, rival_skill: Skill) -> Plan {
   plan
 }
 
-// If the user is aiming, and the strip that they snipped for is on offer, that's their aim.
+// If the user is choosing a move, and the strip that they snipped for is on offer, they aim at it.
 spec fn comes_back_to(phase: Phase, board: Board, intended: Intent) -> Bool {
-  (:aiming(strip), :strip(wanted)) = (phase, intended) else return true
-  strip == wanted or not aim.can_aim_at(board, :you, wanted)
+  (:aiming(_) | :planning(_, _), :strip(wanted)) = (phase, intended) else return true
+  phase == :aiming(wanted) or not aim.can_aim_at(board, :you, wanted)
 }
 
 fn best_plan(board: Board) -> Plan {
@@ -503,6 +503,7 @@ pub fn App.start_plan(edit self) {
 pub fn App.stop_plan(edit self) {
   claim never panics
   claim @game == old @game and @running is none
+  claim if old @running is not none { comes_back_to(@phase, @game.board, old @intended) }
 
   if @running is none { return }
   @running = none
