@@ -1,5 +1,10 @@
 # Notes
 
+## Open questions
+- What should Esc and `u` do while a plan's first move is on show, but not yet made? For now, each
+  only calls the plan off, and the turn starts as it first did. Esc could aim at the plan's strip
+  instead.
+
 ## Rules that must always hold
 1. My new cloth is an exact mirror image of the strip that I chose, holes and all.
 2. Nobody's cloth ever lands on a steeple, a pond, a molehill or other cloth, or off the map.

@@ -36,12 +36,40 @@ covers scores 1. It pays to fence off meadow first, and to fill it later.
 | `+` `-` | Take a deeper or a thinner strip |
 | Enter or Space | Unfold |
 | `s` | Pick up the scissors. The arrows move them, Enter snips, and Esc puts them down |
+| `p` | Plan an unfolding together with the snips that it needs |
 | `h` | Point at the move that a keen computer would make |
 | `f` | Let the computer finish your side. Esc takes it back |
-| `u` | Undo your last move and the reply |
+| `u` | Undo your last move and the reply, or a whole plan |
 | `n` | Change county, before your first move or after the end |
 | `?` | Show the rules |
 | `q` | Quit. Games aren't saved, so during one it asks first: `y` quits, and `n` or Esc plays on |
+
+## Planning
+After the opening, most good moves need snips first. While you're aiming, `p` shows the best *plan*:
+an unfolding, with scissors (`8<`) on every square that has to be snipped for it. If no unfolding
+fits, your turn starts there, unless you're in the middle of snipping for a strip.
+
+    ::::→→░░░░░░      Plan 1 of 1, facing east, 3 deep: 1 snip, covers 8 squares.
+    ::8<→→░░/\░░      Gains 7 in 2 turns.
+    ::::→→░░░░░░
+
+A plan takes a stretch of hem that has open meadow ahead of both its ends, and a depth. It snips
+whatever wouldn't land on open meadow, and any hem just past either end, to make a corner. It gains
+what it covers, less its snips. The best gains most for each turn that it takes, and those that gain
+nothing come last.
+
+| Key | What it does |
+|-|-|
+| Tab, Shift-Tab | Go round the stretches, best first, each at its best depth |
+| Arrows | Go round those that face that way |
+| `+` `-` | Change the depth |
+| `h` | Show the whole plan that a keen computer would choose |
+| Enter or Space | Carry the plan out |
+| Esc or `p` | Go back to your aim. `s` and `f` go back too, and then work as usual |
+
+A plan makes one move on each of your turns, and your rival replies as usual. It stops if your rival
+covers a square that it would cover, or if you press Esc, and its snips stay made. `u` takes back all
+of its moves and their replies at once, whether it's running, stopped or finished.
 
 ## What's proved
 - New cloth is an exact mirror image of your cloth in the strip, and nothing else changes.
@@ -64,15 +92,23 @@ covers scores 1. It pays to fence off meadow first, and to fill it later.
   legal, and it makes no other.
 - The square that's snipped is the one under the scissors. Aiming, moving the scissors and asking for
   a hint never change the game. You go first.
-- Each of your moves keeps the position before it, and undo brings back the last one that was kept.
-- A snip remembers the strip that it was for, and the rival's moves don't forget it. If that strip is
-  on offer when your turn comes, the turn starts on it.
+- Each of your moves keeps the position before it, except that a plan keeps only the one before its
+  first. Undo brings back the last one that was kept, or just calls off a plan that hasn't moved.
+- A snip remembers the strip that it was for, and the rival's moves don't forget it, unless they spoil
+  your plan. If that strip is on offer when you next choose a move, the turn starts on it.
+- Whenever it's your turn there's a plan to look at, and every stretch has one. A plan lists exactly
+  the squares that it has to snip, and those that it would cover. Looking at plans changes nothing
+  else, and leaving them brings back your aim.
+- The plan that's carried out is the one that you were looking at. Each of its moves is its next snip,
+  which costs 1, until its unfolding covers and scores exactly the squares that it lists.
+- A plan only runs while it can be finished that way. A rival's move stops it exactly when it takes
+  one of those squares.
 - Of the game's own keys, only `y` quits a game that's under way, and only once `q` has opened the
   question. A game is under way exactly when you have a move to undo, and it isn't over.
 - Nothing else changes as that question opens, while it's open or as it closes: not the map, the
   turn, your aim, the scissors, who's playing your side, or what undo brings back.
-- In any position, nothing panics in aiming, unfolding, snipping, a hint, undo or the computer's
-  turn, or in drawing the map and wording the lines under it.
+- In any position, nothing panics in aiming, unfolding, snipping, planning, a hint, undo or the
+  computer's turn, or in drawing the map and wording the lines under it.
 
 The proofs take what counts as an edge as given, and stop short of what appears on the screen, and
 of the keys apart from quitting.
@@ -87,7 +123,12 @@ and maps of scattered scraps.
 - That the preview under the scissors is what the snip leaves, that each mark that the advice names
   is on the screen, and that a move is reported by its size and its parish.
 - Where a turn starts if a snip's strip has lost a corner or lacks one, that other turns start on the
-  largest unfolding, and that a turn that you come back to looks as it first did.
+  largest unfolding or the best plan, and that a turn that you come back to looks as it first did.
+- That a stretch is offered at all of its depths, which plan is best, and the order of its snips. These
+  are compared with the model.
+- That a plan is drawn on the right squares, that the gain and turns on the screen come true, and what
+  `h` shows. That it goes on by itself, stops at Esc, and waits for the rules, the question about
+  quitting and a small terminal.
 - That a county can always be laid out, with four ponds, and that both players get the same ground.
   That it has parishes, with their steeples on the map, is also checked each time that one is made.
 - That the computer goes on to make its move, and that each skill beats the one below it on a few
@@ -104,7 +145,7 @@ and maps of scattered scraps.
 | geometry, board, game | The rules |
 | county | Laying out a map |
 | plans, rival | Finding moves, and the computer's choice among them |
-| aim, app | What the user can point at and do |
+| aim, planner, app | What the user can point at, plan and do |
 | picture, commentary, view, main | The map, the words, the keys and the terminal |
 | proofs/ | Lemmas for the claims in board and plans |
 | model, positions, sketch, drawn_map | For tests: the slow model, boards to try, and reading the screen |
