@@ -110,8 +110,8 @@ of its moves and their replies at once, whether it's running, stopped or finishe
 - In any position, nothing panics in aiming, unfolding, snipping, planning, a hint, undo or the
   computer's turn, or in drawing the map and wording the lines under it.
 
-The proofs take what counts as an edge as given, and stop short of what appears on the screen, and
-of the keys apart from quitting.
+The proofs take what counts as an edge or a stretch as given, and stop short of what appears on
+the screen, and of the keys apart from quitting.
 
 ## What's only tested
 Random positions are of three kinds: games made from the computer's plans, games with snips anywhere,

@@ -142,9 +142,9 @@ pub const rules: List<Text> = [
   "SNIP: Or spend your turn cutting out one square. Later unfoldings repeat the hole, so it can "
     + "carry you over a steeple. A snip in the hem makes new corners, which frees part of an edge "
     + "that's blocked. A molehill comes up where you snip, so that square is lost for good.",
-  "PLAN: Press p to see an unfolding together with the snips that it needs, marked 8<. Tab, the "
-    + "arrows, + and - show other plans. Enter plays one for you, a move on each turn. It stops if "
-    + "you press Esc, or if your rival takes a square that it would cover. u takes all of it back.",
+  "PLAN: p shows an unfolding with the snips that it needs, marked 8<, and Tab shows others. Enter "
+    + "plays it, a move on each turn. It stops at Esc, or if your rival takes a square that it would "
+    + "cover. u undoes all of it.",
   "There's no passing. The game ends when neither of you can unfold, even after snipping. Once the "
     + "county is divided, f tidies up for you.",
 ]

@@ -272,7 +272,7 @@ test "? shows all of the rules, and the key that closes them doesn't move" {
   before = picnic.screen()
   rules = picnic.press("?")
   expect rules.contains("Cover more meadow") and rules.contains("Press Esc to go back.")
-  expect rules.contains("PLAN: Press p")
+  expect rules.contains("PLAN: p shows") and rules.contains("A Blanket Over the County")
   expect picnic.press(each("\x1b", "\r", "?")) == before
 }
 
