@@ -1,9 +1,10 @@
 # Notes
 
 ## Open questions
-- What should Esc and `u` do while a plan's first move is on show, but not yet made? For now, each
-  only calls the plan off, and the turn starts as it first did. Esc could aim at the plan's strip
-  instead.
+- What should `x` do once the rival can't unfold any more, even by snipping? The turn would come
+  straight back, so you could pass for ever, and rule 5 says that every game ends. For now, `x` does
+  nothing there, so your last snips can still be forced, even at a loss. A pass could end the game
+  instead, but SPEC.md and rule 5 would have to let it end while you could still unfold.
 
 ## Rules that must always hold
 1. My new cloth is an exact mirror image of the strip that I chose, holes and all.
@@ -22,13 +23,19 @@
     covers exactly the squares shown, with the gain and in the turns stated.
 11. A plan never makes another move once it can't be finished as shown.
 12. Whenever it's my turn there's a plan to look at, and looking changes nothing in the game.
+13. A pass changes no square of the map, and neither score.
+14. Undoing a pass brings back exactly the position that I passed in.
 
 ## Other rules
 - A molehill comes up where you snip, and that square is lost for good. The holes that unfoldings
   repeat are plain meadow, which anyone may cover.
 - "Even after snipping" means any number of snips. So a player is in the game for as long as their
   cloth touches open meadow.
-- There's no passing or retiring, so a snip can be forced, even at a loss.
+- `x` passes while you're aiming or looking at plans, as often as you like, unless the rival can't
+  unfold any more. At any other time it does nothing. The side panel lists it only if you can pass.
+- A pass is one of your moves, and is reported as "You passed." Your next turn starts as it would
+  after an unfolding. `u` takes back one pass and its reply.
+- The computer never passes, for either side, and `h` never suggests it.
 - An edge runs from one corner of the blanket to another on the same line, and may bridge notches.
   The strip is as wide as the edge, and the player chooses how deep it is.
 - The map is 26 by 16, with eight steeples and four ponds, and looks the same upside down. Each
