@@ -5,6 +5,9 @@
   straight back, so you could pass for ever, and rule 5 says that every game ends. For now, `x` does
   nothing there, so your last snips can still be forced, even at a loss. A pass could end the game
   instead, but SPEC.md and rule 5 would have to let it end while you could still unfold.
+- Should the scissors start on (5, 13) on turn 3 of county 11, as case 6 of the ticket on passing
+  says? They started on (5, 12) before it, and still do, since it keeps games without passes as they
+  were.
 
 ## Rules that must always hold
 1. My new cloth is an exact mirror image of the strip that I chose, holes and all.

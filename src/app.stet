@@ -22,7 +22,7 @@ pub type Phase =
   | over
 
 // A player's last move.
-pub type Deed = unfolded(squares: Int, parish: Text) | snipped(parish: Text)
+pub type Deed = unfolded(squares: Int, parish: Text) | snipped(parish: Text) | passed
 
 // One place on or back in a list.
 pub type Steps = Int where -1 <= it <= 1
@@ -210,6 +210,10 @@ spec fn stops_only_if_spoiled(after: App, plan: Running) -> Bool {
   }
 }
 
+fn App.snapshot(self) -> Snapshot {
+  Snapshot { game: @game, last_deeds: @last_deeds, intended: @intended }
+}
+
 fn App.play(edit self, player: Player, move: Move) {
   proved require @game.turn == player
   proved require if player is :you and @running is some(plan) { move == plan.rest.first_move() }
@@ -236,7 +240,7 @@ fn App.play(edit self, player: Player, move: Move) {
     }
   }
 
-  before = Snapshot { game: @game, last_deeds: @last_deeds, intended: @intended }
+  before = @snapshot()
   score_before = @game.board.score(player)
   @game.play(move)
   match (player, copy @running) {
@@ -403,6 +407,17 @@ pub fn App.snip(edit self) {
 
   // The headline already says if this isn't the user's cloth.
   @play(:you, :snip(hole)) catch _ {}
+}
+
+pub fn App.can_pass(self) -> Bool { @phase is :aiming(_) | :planning(_, _) and @game.can_pass() }
+
+pub fn App.pass(edit self) {
+  if not @can_pass() { return }
+  @past.push(@snapshot())
+  @game.pass()
+  @last_deeds[:you] = :passed
+  @intended = :nothing
+  @phase = opening_phase(@game, @skill, @is_on_autopilot, @intended, @running)
 }
 
 // Points at the move that the computer would make, without making it.

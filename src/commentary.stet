@@ -22,6 +22,7 @@ pub fn last_deed(app: App, player: Player) -> Text {
   match app.last_deeds.get(player) {
     some(:unfolded(count, parish)) => "{subject(player)} unfolded {squares(count)} over {parish}."
     some(:snipped(parish)) => "{subject(player)} snipped a hole in {parish}."
+    some(:passed) => "{subject(player)} passed."
     none => ""
   }
 }

@@ -2,7 +2,9 @@
 import ./board { Board, Player }
 import ./geometry { Square, Strip }
 
+// A move that changes the map. The computer only chooses among these, so it can't pass.
 pub type Move = unfold(Strip) | snip(Square)
+
 pub type Outcome = won_by(Player) | drawn
 
 pub table opponent(player: Player) -> Player {
@@ -104,6 +106,17 @@ pub fn Game.play(edit self, move: Move) {
   }
 
   @turn = next_turn(@board, opponent(player))
+}
+
+// A pass needs a rival who can reply. Otherwise the turn would come straight back, and the game
+// could go on for ever.
+pub fn Game.can_pass(self) -> Bool { @turn == :you and @board.has_room(:rival) }
+
+// Gives the user's turn to the rival.
+pub fn Game.pass(edit self) {
+  proved require @can_pass()
+
+  @turn = :rival
 }
 
 // Returns none while the game is still going.

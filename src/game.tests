@@ -33,6 +33,15 @@ test "a player with no room is skipped, even at the start" {
   expect Game.new(sketch(["aR."])).turn == :rival
 }
 
+test "a pass only hands over the turn, and needs a rival who can reply" {
+  var game = Game.new(sketch(["a.~R."]))
+  expect game.can_pass()
+  game.pass()
+  expect game.turn == :rival and game.board == sketch(["a.~R."]) and not game.can_pass()
+  game.play(:unfold(strip_of(:east, 4, 0, 0, depth: 1)))
+  expect game.turn == :you and not game.can_pass()
+}
+
 test "the most meadow wins" {
   expect Game.new(sketch(["aaR"])).outcome() == :won_by(:you)
   expect Game.new(sketch(["aRR"])).outcome() == :won_by(:rival)

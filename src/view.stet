@@ -108,6 +108,7 @@ fn aiming_keys(edit app: App) {
   if is_any_pressed([:enter, :char(' ')]) { app.unfold() }
   if ui.is_pressed(:char('s')) { app.pick_up_scissors() }
   if ui.is_pressed(:char('p')) { app.show_plans() }
+  if ui.is_pressed(:char('x')) { app.pass() }
   if ui.is_pressed(:char('h')) { app.hint() }
   if ui.is_pressed(:char('f')) { app.set_autopilot(true) }
 }
@@ -138,6 +139,7 @@ fn planning_keys(edit app: App) {
     app.pick_up_scissors()
   }
 
+  if ui.is_pressed(:char('x')) { app.pass() }
   if ui.is_pressed(:char('f')) { app.set_autopilot(true) }
 }
 
