@@ -11,7 +11,7 @@ It needs a terminal of at least 80 by 24, and looks best in 256 colors. `--count
 the number at the top of the screen. The rival is `sleepy`, `keen` (the default) or `cunning`.
 
 ## How to play
-You're the red blanket, and you go first. On each turn you do one of two things.
+You're the red blanket, and you go first. On each turn you do one of three things.
 
 **Unfold.** Choose a straight edge of your blanket, from one corner to another, and how deep a strip
 to take behind it. A mirror image of the strip opens out. If any of it would land on a steeple, a
@@ -26,6 +26,10 @@ square is lost for good.
     ██████  /\        ██()██  /\        ██()████/\██
     ██████            ██████            ████████████
 
+**Pass.** It costs nothing, and you may do it as often as you like. Your rival then moves as usual,
+and never passes. Once your rival can't unfold any more, even by snipping, you can't pass, or the
+game might never end.
+
 The game ends when neither of you can unfold, even after snipping. Each square that your blanket
 covers scores 1. It pays to fence off meadow first, and to fill it later.
 
@@ -37,9 +41,10 @@ covers scores 1. It pays to fence off meadow first, and to fill it later.
 | Enter or Space | Unfold |
 | `s` | Pick up the scissors. The arrows move them, Enter snips, and Esc puts them down |
 | `p` | Plan an unfolding together with the snips that it needs |
+| `x` | Pass, while you're aiming or looking at plans |
 | `h` | Point at the move that a keen computer would make |
 | `f` | Let the computer finish your side. Esc takes it back |
-| `u` | Undo your last move and the reply, or a whole plan |
+| `u` | Undo your last move or pass and the reply, or a whole plan |
 | `n` | Change county, before your first move or after the end |
 | `?` | Show the rules |
 | `q` | Quit. Games aren't saved, so during one it asks first: `y` quits, and `n` or Esc plays on |
@@ -65,6 +70,7 @@ nothing come last.
 | `+` `-` | Change the depth |
 | `h` | Show the whole plan that a keen computer would choose |
 | Enter or Space | Carry the plan out |
+| `x` | Pass |
 | Esc or `p` | Go back to your aim. `s` and `f` go back too, and then work as usual |
 
 A plan makes one move on each of your turns, and your rival replies as usual. It stops if your rival

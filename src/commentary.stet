@@ -140,12 +140,13 @@ pub const rules: List<Text> = [
   "UNFOLD: Choose a straight edge of your blanket, from one corner to another, and how deep a strip "
     + "to take behind it. A mirror image of that strip opens out, holes and all. If any of it would "
     + "land on a steeple, a pond, a molehill or other cloth, or off the map, it's all refused.",
-  "SNIP: Or spend your turn cutting out one square. Later unfoldings repeat the hole, so it can "
-    + "carry you over a steeple. A snip in the hem makes new corners, which frees part of an edge "
-    + "that's blocked. A molehill comes up where you snip, so that square is lost for good.",
+  "SNIP: Or spend a turn cutting out one square, which becomes a molehill for good. Later "
+    + "unfoldings repeat the hole, so it can take you over a steeple. A snip in the hem makes new "
+    + "corners, which frees part of a blocked edge.",
   "PLAN: p shows an unfolding with the snips that it needs, marked 8<, and Tab shows others. Enter "
     + "plays it, a move on each turn. It stops at Esc, or if your rival takes a square that it would "
     + "cover. u undoes all of it.",
-  "There's no passing. The game ends when neither of you can unfold, even after snipping. Once the "
-    + "county is divided, f tidies up for you.",
+  "PASS: x passes your turn, for free and as often as you like, until your rival can't unfold any "
+    + "more. The game ends when neither of you can unfold, even after snipping. Once the county is "
+    + "divided, f tidies up for you.",
 ]

@@ -180,7 +180,6 @@ fn playing_screen(app: App) {
 fn side_panel(app: App) {
   score_line(app, :you, "You")
   score_line(app, :rival, "Rival")
-  ui.label("")
   for (key, meaning) in key_help(app) {
     line_of([Run { text: key.pad_end(7), style: bold }, Run { text: meaning }])
   }
@@ -229,6 +228,7 @@ fn key_help(app: App) -> List<(Str, Str)> {
     :watching(_, _, _) | :over => []
   }
 
+  if app.can_pass() { keys.push(("x", "pass")) }
   if app.can_undo() { keys.push(("u", "undo")) }
   if app.can_change_county() { keys.push(("n", "new county")) }
   keys.push(("?", "rules"))

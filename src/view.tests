@@ -273,6 +273,7 @@ test "? shows all of the rules, and the key that closes them doesn't move" {
   rules = picnic.press("?")
   expect rules.contains("Cover more meadow") and rules.contains("Press Esc to go back.")
   expect rules.contains("PLAN: p shows") and rules.contains("A Blanket Over the County")
+  expect rules.contains("PASS: x passes your turn") and rules.contains("f tidies up for you.")
   expect picnic.press(each("\x1b", "\r", "?")) == before
 }
 
@@ -1276,7 +1277,22 @@ test "x does nothing once the rival can't reply, and the game still has to be pl
   var picnic = Picnic.new(["a.~R."])
   expect picnic.pass().contains("Your rival can't unfold any more")
   before = (picnic.press(each("", "p")), copy picnic.app)
-  expect (picnic.press("x"), picnic.app) == before
+  expect (picnic.press("x"), picnic.app) == before and not picnic.screen().contains("x      pass")
   _ = picnic.press("\r")
   expect picnic.wait().contains("It's a draw, at 2 each.")
+}
+
+test "the side panel has room for x, with all the other keys and the legend" {
+  (turn, turn_key) = each((1, "n"), (2, "u"))
+  (keys, own_keys, mark) = each(("", "s p", "·  within reach"), ("p", "Esc s", "8< to be snipped"))
+  var picnic = Picnic.on_turn(turn)
+  panel = picnic.press(keys).lines()[1..19].map(line => {
+    line.char_list()[picture.columns + 2..].map(char => "{char}").join("")
+  })
+
+  expect panel[..14].map(line => line.cut(' ').0).join(" ")
+    == "██ ▒▒ Arrows Tab + Enter {own_keys} h f x {turn_key} ? q"
+  expect panel.has("x      pass")
+  expect panel[14..] == ["░░ new cloth", mark, `/\ steeple  ≈≈ pond`, "() molehill"]
+  expect not picnic.press(each("s", "x", "f")).contains("x      pass")
 }
