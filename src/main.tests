@@ -157,3 +157,14 @@ test "a plan plays itself out by the clock, unless an Esc comes right behind it"
   Stdin.after(15s, "\x03")
   expect main() == 130 and last_screen(Stdout.out).contains(expected)
 }
+
+test "keys right behind an x neither pass again nor move, but u takes it back" {
+  run_as_written()
+  (keys, expected) = each(("xxx\r", "Rival   14"), ("px\rx", "Rival   14"), ("xu", "Rival    8"))
+  Env.arguments = ["--county", "11"]
+  Stdin.after(1s, keys)
+  Stdin.after(10s, "\x03")
+  expect main() == 130
+  screen = last_screen(Stdout.out)
+  expect screen.contains("You      8") and screen.contains(expected)
+}

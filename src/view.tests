@@ -436,6 +436,7 @@ const some_keys: List<Text> = [
   "\x1b",
   "p",
   "p",
+  "x",
   "h",
   "f",
   "u",
@@ -707,12 +708,14 @@ test "however you come back to a turn, it starts as it first did" (seed: u16, mo
     expect picnic.press("\tff") == screen
     starts.push((position, screen))
     picnic.app.leave_plans()
-    if rng.chance(0.4) {
+    if rng.chance(0.2) {
+      _ = picnic.press("\tx")
+    } else if rng.chance(0.4) {
       _ = picnic.press("p" + "\t".repeat(rng.below(4)) + "+\r")
       picnic.skip_waiting()
     }
 
-    // An unfolding may be refused, and then the turn goes on.
+    // A pass or an unfolding may be refused, and then the turn goes on.
     while picnic.app.game == position {
       _ = picnic.press("\t".repeat(rng.below(4)) + "+" + if rng.chance(0.5) { "s\r" } else { "\r" })
     }
@@ -1295,4 +1298,43 @@ test "the side panel has room for x, with all the other keys and the legend" {
   expect panel.has("x      pass")
   expect panel[14..] == ["░░ new cloth", mark, `/\ steeple  ≈≈ pond`, "() molehill"]
   expect not picnic.press(each("s", "x", "f")).contains("x      pass")
+}
+
+test "a pass only gives the rival the turn, and yours then starts afresh" (
+  seed: u16,
+  moves: Moves,
+) {
+  set_time_limit(120s)
+  var picnic = Picnic.on(each_position(seed, moves, scatter_span: 12).board, :sleepy)
+  var rng = random.new(seed)
+  _ = picnic.press(["", "s\r", "p\t\r"][rng.below(3)])
+  picnic.skip_waiting()
+  before = copy picnic.app
+  if before.game.turn != :you or not before.game.board.has_room(:rival) { return }
+  if rng.chance(0.5) { _ = picnic.browse_plans(edit rng) }
+  expect picnic.press("x").contains(passed)
+  expect picnic.app.game == Game.new(before.game.board, first: :rival)
+
+  picnic.skip_waiting()
+  var fresh = Picnic.on(picnic.app.game.board, :sleepy)
+  without_greeting = words(fresh.screen()).filter(line => not line.starts_with("Yours is the red"))
+  expect picnic.app.phase == fresh.app.phase and words(picnic.screen()) == without_greeting
+  _ = picnic.press("u")
+  expect picnic.app == before
+}
+
+test "a game in which you pass whenever you can still ends" (seed: u16, moves: Moves) {
+  set_time_limit(120s)
+  var picnic = Picnic.on(each_position(seed, moves, scatter_span: 9).board, :sleepy)
+  var seen = Set<Board>()
+  while picnic.app.game.turn == :you {
+    expect not seen.has(picnic.app.game.board)
+    seen.add(picnic.app.game.board)
+    before = copy picnic.app
+    _ = picnic.press("x")
+    if picnic.app == before { _ = picnic.press("\r") }
+    picnic.skip_waiting()
+  }
+
+  expect not picnic.app.game.board.has_room(:you)
 }

@@ -1,6 +1,6 @@
 // Types into the built program, PROGRAM, on a terminal of its own, and checks what it draws.
-// It carries out a plan and undoes it, unfolds once, asks to quit but plays on, and then has the
-// computer play the whole game out.
+// It carries out a plan and undoes it, passes and undoes that, unfolds once, asks to quit but plays
+// on, and then has the computer play the whole game out.
 import exec
 import net
 import settings
@@ -31,6 +31,11 @@ fn main() {
   wait_for(terminal, edit screen, "You      8")
   terminal.add("p\r".bytes)
   wait_for(terminal, edit screen, "Your rival")
+  terminal.add("u".bytes)
+  wait_for(terminal, edit screen, "Yours is the red blanket")
+  terminal.add("x".bytes)
+  wait_for(terminal, edit screen, "You passed.")
+  wait_for(terminal, edit screen, "finish for me")
   terminal.add("u".bytes)
   wait_for(terminal, edit screen, "Yours is the red blanket")
   terminal.add("\r".bytes)
