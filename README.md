@@ -85,7 +85,12 @@ of its moves and their replies at once, whether it's running, stopped or finishe
 - A snip turns one square of your own cloth into a molehill, and changes no other square.
 - The game is over exactly when nobody's cloth is beside open meadow. Without that, no number of
   snips would let a player unfold, and with it, two are enough. A player who has it is never skipped.
-- No game goes on for ever.
+- No game goes on for ever, however often you pass.
+- A pass changes no square and neither score. It gives your rival the turn, puts the game under way,
+  and forgets a snip's strip or a spoiled plan. You can pass exactly when you're aiming or looking at
+  plans, and your rival could still unfold. Otherwise, trying to changes nothing.
+- Undoing a pass, before or after the reply, brings back the map, the turn, both last moves, a snip's
+  strip or a spoiled plan, and all that there was to undo.
 - A score is the number of squares of the map under that player's cloth. An unfolding adds as many
   as there are in its strip, a snip takes one, and neither changes the other player's.
 - Whoever has more cloth on the map wins, and equal amounts draw.
@@ -113,8 +118,8 @@ of its moves and their replies at once, whether it's running, stopped or finishe
   question. A game is under way exactly when you have a move to undo, and it isn't over.
 - Nothing else changes as that question opens, while it's open or as it closes: not the map, the
   turn, your aim, the scissors, who's playing your side, or what undo brings back.
-- In any position, nothing panics in aiming, unfolding, snipping, planning, a hint, undo or the
-  computer's turn, or in drawing the map and wording the lines under it.
+- In any position, nothing panics in aiming, unfolding, snipping, planning, passing, a hint, undo or
+  the computer's turn, or in drawing the map and wording the lines under it.
 
 The proofs take what counts as an edge or a stretch as given, and stop short of what appears on
 the screen, and of the keys apart from quitting.
@@ -135,6 +140,8 @@ and maps of scattered scraps.
 - That a plan is drawn on the right squares, that the gain and turns on the screen come true, and what
   `h` shows. That it goes on by itself, stops at Esc, and waits for the rules, the question about
   quitting and a small terminal.
+- That `x` passes, and does nothing while the game waits for the rules, the question about quitting or
+  a larger terminal. That a pass is reported, and that the side panel and the rules have room for it.
 - That a county can always be laid out, with four ponds, and that both players get the same ground.
   That it has parishes, with their steeples on the map, is also checked each time that one is made.
 - That the computer goes on to make its move, and that each skill beats the one below it on a few

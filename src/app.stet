@@ -412,6 +412,21 @@ pub fn App.snip(edit self) {
 pub fn App.can_pass(self) -> Bool { @phase is :aiming(_) | :planning(_, _) and @game.can_pass() }
 
 pub fn App.pass(edit self) {
+  claim never panics
+
+  // A pass changes no square of the map, and neither score.
+  claim @game.board == (old @game).board
+  claim every player: Player { @game.board.score(player) == (old @game).board.score(player) }
+
+  claim if old @phase is :aiming(_) | :planning(_, _) and @game.board.has_room(:rival) {
+    @game.turn == :rival and @intended == :nothing and @is_under_way()
+  } else {
+    identical(self, old self)
+  }
+
+  // Nobody can pass for ever.
+  claim identical(self, old self) or @game.most_turns_left() < (old @game).most_turns_left()
+
   if not @can_pass() { return }
   @past.push(@snapshot())
   @game.pass()
@@ -557,6 +572,27 @@ pub fn App.undo(edit self) {
 
   (@is_on_autopilot, @running) = (false, none)
   @phase = opening_phase(@game, @skill, @is_on_autopilot, @intended, @running)
+}
+
+// Undoing a pass brings back all that it changed, however far the rival has got with their reply.
+// Nothing calls this. It's here for its claim, which can't make calls that edit an App itself.
+pub fn undo_takes_back_a_pass(before: App, beats: Size) -> Bool {
+  proved require before.can_pass()
+  claim result
+
+  var app = copy before
+  app.pass()
+  for _ in 0..beats {
+    invariant app.running is none and app.past == before.past + [before.snapshot()]
+
+    if app.game.turn == :rival { app.beat() }
+  }
+
+  app.undo()
+  app.game == before.game
+    and app.last_deeds == before.last_deeds
+    and app.intended == before.intended
+    and app.past == before.past
 }
 
 // A stray key mustn't throw away a game that's under way.

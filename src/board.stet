@@ -55,7 +55,7 @@ spec fn uses_left(ground: Ground) -> Int {
   if ground is :meadow { 2 } else if ground is :cloth(_, _) { 1 } else { 0 }
 }
 
-// Every move lowers this, so no game goes on for ever.
+// Every unfolding and every snip lowers this.
 pub spec fn Board.most_moves_left(self) -> Int {
   claim result >= 0
 

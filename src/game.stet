@@ -46,6 +46,13 @@ pub spec fn is_legal(board: Board, player: Player, move: Move) -> Bool {
   }
 }
 
+// Every move lowers this, and so does a pass, so no game goes on for ever.
+pub spec fn Game.most_turns_left(self) -> Int {
+  claim result >= 0
+
+  2 * @board.most_moves_left() + Int(@turn == :you)
+}
+
 // Makes a move for the player whose turn it is.
 pub fn Game.play(edit self, move: Move) {
   require @turn is not none
@@ -98,6 +105,7 @@ pub fn Game.play(edit self, move: Move) {
   claim if succeeds and old @turn == :rival and @board.has_room(:you) { @turn == :you }
 
   claim if succeeds { @board.most_moves_left() < (old @board).most_moves_left() }
+  claim if succeeds { @most_turns_left() < (old self).most_turns_left() }
 
   player = @turn else panic("the game is over")
   match move {
@@ -115,6 +123,8 @@ pub fn Game.can_pass(self) -> Bool { @turn == :you and @board.has_room(:rival) }
 // Gives the user's turn to the rival.
 pub fn Game.pass(edit self) {
   proved require @can_pass()
+  claim @board == old @board and @turn == :rival
+  claim @most_turns_left() < (old self).most_turns_left()
 
   @turn = :rival
 }
