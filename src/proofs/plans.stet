@@ -155,6 +155,7 @@ proof fn a_strip_keeps_its_shape(before: Board, after: Board, player: Player, st
     now = crossing(after, player, edge.facing, edge.line, lane)
     now is :no_cloth | :blocked_hem or now == crossing(before, player, edge.facing, edge.line, lane)
   } by {
+    // A crossing depends on the square behind the line.
     prove is_nothing_new(before, after, player, edge.behind(lane, 0))
 
     // A crossing also depends on the square in front.
