@@ -1210,6 +1210,17 @@ test "x passes from the plans, and u starts that turn as it first did" {
   expect picnic.scores() == (28, 26)
 }
 
+test "u after a pass goes back to the plan that the turn started on, even if you had left it" {
+  var picnic = Picnic.on(positions.ragged_game_after(22, 111).board, :sleepy)
+  start = copy picnic.app
+  expect picnic.screen().contains("Plan 1 of")
+  expect picnic.press("p\t\r").contains("refused") and picnic.app.game == start.game
+  _ = picnic.pass()
+  expect picnic.app.game != start.game
+  _ = picnic.press("u")
+  expect picnic.app == start
+}
+
 test "a pass forgets the strip that a snip was for, and u remembers it" {
   var picnic = Picnic.on_turn(1)
   _ = picnic.press(down + "-s\r")
@@ -1307,6 +1318,8 @@ test "a pass only gives the rival the turn, and yours then starts afresh" (
   set_time_limit(120s)
   var picnic = Picnic.on(each_position(seed, moves, scatter_span: 12).board, :sleepy)
   var rng = random.new(seed)
+  picnic.skip_waiting()
+  picnic.app.leave_plans()
   _ = picnic.press(["", "s\r", "p\t\r"][rng.below(3)])
   picnic.skip_waiting()
   before = copy picnic.app
