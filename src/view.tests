@@ -1319,8 +1319,9 @@ test "a pass only gives the rival the turn, and yours then starts afresh" (
   var picnic = Picnic.on(each_position(seed, moves, scatter_span: 12).board, :sleepy)
   var rng = random.new(seed)
   picnic.skip_waiting()
-  picnic.app.leave_plans()
-  _ = picnic.press(["", "s\r", "p\t\r"][rng.below(3)])
+  first_move = ["", "s\r", "p\t\r"][rng.below(3)]
+  if first_move != "" { picnic.app.leave_plans() }
+  _ = picnic.press(first_move)
   picnic.skip_waiting()
   before = copy picnic.app
   if before.game.turn != :you or not before.game.board.has_room(:rival) { return }
