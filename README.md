@@ -78,51 +78,65 @@ covers a square that it would cover, or if you press Esc, and its snips stay mad
 of its moves and their replies at once, whether it's running, stopped or finished.
 
 ## What's proved
-- New cloth is an exact mirror image of your cloth in the strip, and nothing else changes.
+The proofs take what counts as an edge, or as a stretch of hem, as given. They don't cover what appears
+on the screen, or which key does what, apart from quitting.
+
+**Moves and scores**
+- A strip is the rectangle behind its edge, as wide as the edge and as deep as you chose.
+- New cloth is an exact mirror image of your cloth in the strip, and no other square changes.
 - Cloth only ever lands on open meadow. No move changes an obstacle or the other player's cloth.
 - An unfolding is refused exactly when it isn't from one of your edges, or some of it wouldn't land
   on open meadow. A refused move changes nothing, and doesn't use the turn.
 - A snip turns one square of your own cloth into a molehill, and changes no other square.
-- The game is over exactly when nobody's cloth is beside open meadow. Without that, no number of
-  snips would let a player unfold, and with it, two are enough. A player who has it is never skipped.
+- A score is the number of squares under that player's cloth. An unfolding adds one for each square
+  of cloth in its strip, a snip takes one away, and neither changes the other player's score.
+
+**Turns and the end**
+- You go first. A player whose cloth is beside open meadow is never skipped, and is at most two snips
+  from an unfolding. For any other player, no number of snips would allow one.
+- The game is over exactly when nobody's cloth is beside open meadow. Whoever has more cloth then wins,
+  and equal amounts draw.
+- You can pass exactly when you're aiming or looking at plans, and your rival's cloth is beside open
+  meadow. At other times, trying to pass changes nothing.
+- A pass changes no square and neither score. It gives your rival the turn, and puts the game under
+  way. The game then forgets which strip you last snipped for, or that your plan was spoiled.
 - No game goes on for ever, however often you pass.
-- A pass changes no square and neither score. It gives your rival the turn, puts the game under way,
-  and forgets a snip's strip or a spoiled plan. You can pass exactly when you're aiming or looking at
-  plans, and your rival could still unfold. Otherwise, trying to changes nothing.
-- Undoing a pass, before or after the reply, brings back the map, the turn, both last moves, a snip's
-  strip or a spoiled plan, and all that there was to undo.
-- A score is the number of squares of the map under that player's cloth. An unfolding adds as many
-  as there are in its strip, a snip takes one, and neither changes the other player's.
-- Whoever has more cloth on the map wins, and equal amounts draw.
-- A strip is the rectangle behind its edge, as wide as the edge and as deep as you chose.
-- Every legal unfolding is among the strips on offer, and you only ever aim at one that's on offer.
-- The squares that a preview lists are exactly those that the unfolding covers, and it lists a snag
-  exactly when the unfolding is refused. The strip that's unfolded is the one that you aimed at.
-- However ragged the blankets, a player whose turn it is has an edge to aim at, and the computer has
-  a plan for them that can be carried out. It always finishes thinking. The move that it shows is
-  legal, and it makes no other.
-- The square that's snipped is the one under the scissors. Aiming, moving the scissors and asking for
-  a hint never change the game. You go first.
-- Each of your moves keeps the position before it, except that a plan keeps only the one before its
-  first. Undo brings back the last one that was kept, or just calls off a plan that hasn't moved.
-- A snip remembers the strip that it was for, and the rival's moves don't forget it, unless they spoil
-  your plan. If that strip is on offer when you next choose a move, the turn starts on it.
-- Whenever it's your turn there's a plan to look at, and every stretch has one. A plan lists exactly
-  the squares that it has to snip, and those that it would cover. Looking at plans changes nothing
-  else, and leaving them brings back your aim.
-- The plan that's carried out is the one that you were looking at. Each of its moves is its next snip,
-  which costs 1, until its unfolding covers and scores exactly the squares that it lists.
-- A plan only runs while it can be finished that way. A rival's move stops it exactly when it takes
-  one of those squares.
-- Of the game's own keys, only `y` quits a game that's under way, and only once `q` has opened the
-  question. A game is under way exactly when you have a move to undo, and it isn't over.
+- However ragged the blankets, the computer always finishes thinking and finds a plan that can be
+  carried out. The move that it shows is legal, and it makes no other.
+
+**Aiming and snipping**
+- On your turn there's always an edge to aim at. Every legal unfolding is among the strips that the
+  game offers, and you only ever aim at one of those strips.
+- A strip's preview has exactly the squares that unfolding it now would cover, and has a blocked square
+  exactly when it would be refused. What a snip would leave of that unfolding isn't proved.
+- The strip that's unfolded is the one that you aimed at, and the square that's snipped is the one
+  under the scissors. Aiming, moving the scissors and hints change neither the map nor the turn.
+- After you snip for a strip, your next choice of move starts on that strip if the game offers it,
+  unless your rival has spoiled your plan.
+
+**Plans**
+- On your turn there's always a plan to look at, and every stretch has one. A plan lists exactly the
+  squares that it has to snip, and those that it would cover.
+- Looking at plans changes nothing else, and leaving them brings back your aim.
+- The plan that's carried out is the one that you were looking at. It makes its snips one at a time, at
+  a cost of 1 each, and then covers and scores exactly the squares that it lists.
+- A plan only runs while it can be finished that way. Your rival's move stops it exactly when it takes
+  a square that the plan would cover.
+
+**Undo**
+- Each of your moves saves the map and the turn from before it. A whole plan counts as one move.
+- Undo brings back the last ones saved, or just calls off a plan that hasn't moved yet. Going back
+  several moves in a row is only tested.
+- Undoing a pass, before or after the reply, also brings back both players' last moves, what the pass
+  made the game forget, and all that there was to undo.
+
+**Quitting and crashes**
+- A game is *under way* exactly when you have a move to undo, and it isn't over. Of the game's own
+  keys, only `y` quits it then, and only once `q` has opened the question.
 - Nothing else changes as that question opens, while it's open or as it closes: not the map, the
   turn, your aim, the scissors, who's playing your side, or what undo brings back.
 - In any position, nothing panics in aiming, unfolding, snipping, planning, passing, a hint, undo or
   the computer's turn, or in drawing the map and wording the lines under it.
-
-The proofs take what counts as an edge or a stretch as given, and stop short of what appears on
-the screen, and of the keys apart from quitting.
 
 ## What's only tested
 Random positions are of three kinds: games made from the computer's plans, games with snips anywhere,
@@ -131,8 +145,10 @@ and maps of scattered scraps.
   board, in random positions and on every blanket that fits in three by three.
 - That the keys reach every unfolding that the model finds, and that each preview is drawn on the
   right squares and in the right colors. The map is read back from the screen.
-- That the preview under the scissors is what the snip leaves, that each mark that the advice names
-  is on the screen, and that a move is reported by its size and its parish.
+- That the preview under the scissors is what the snip leaves, for a snip inside the strip. One just
+  outside it can block the unfolding with no warning (see REVIEWS.md).
+- That each mark that the advice names is on the screen, and that a move is reported by its size and
+  its parish.
 - Where a turn starts if a snip's strip has lost a corner or lacks one, that other turns start on the
   largest unfolding or the best plan, and that a turn that you come back to looks as it first did.
 - That a stretch is offered at all of its depths, which plan is best, and the order of its snips. These
