@@ -806,9 +806,9 @@ test "an unfolding is reported by its size, and a parish that it lands in" (
   }
 }
 
-// County 11 with the keen rival, after Enter on each of the earlier turns.
-fn Picnic.on_turn(turn: Int) -> Picnic {
-  var picnic = Picnic.on(County.new(11).board, number: 11)
+// A county with the keen rival, after Enter on each of the earlier turns.
+fn Picnic.on_turn(turn: Int, number: u16 = 11) -> Picnic {
+  var picnic = Picnic.on(County.new(number).board, number: number)
   for _ in 1..turn {
     _ = picnic.press("\r")
     picnic.skip_waiting()
@@ -1351,4 +1351,29 @@ test "a game in which you pass whenever you can still ends" (seed: u16, moves: M
   }
 
   expect not picnic.app.game.board.has_room(:you)
+}
+
+test "a hint marks both of the snips that its unfolding needs, and Enter carries it out" {
+  var picnic = Picnic.on_turn(7, number: 17)
+  start = picnic.screen()
+  expect picnic.scores() == (112, 44)
+  hinted = picnic.press("h")
+  expect picnic.scissors() == [(8, 2), (8, 6)]
+  expect words(hinted)
+    == ["Plan 7 of 8, facing east, 4 deep: 2 snips, covers 12 squares.", "Gains 10 in 3 turns."]
+  _ = picnic.press("\r")
+  expect picnic.wait().contains(spoiled) and picnic.scores() == (110, 52)
+  expect picnic.press("u") == start
+}
+
+test "a hint's arrows can't move its snip, so Enter gets the cloth that it shows" {
+  var picnic = Picnic.on_turn(7, number: 10)
+  expect picnic.scores() == (70, 40)
+  expect not picnic.press("h" + down.repeat(3)).contains("the strip will be narrower")
+  picnic = Picnic.on_turn(7, number: 10)
+  expect picnic.press("h").contains("Plan 2 of 10, facing east, 6 deep: 1 snip, covers 16 squares.")
+  expect picnic.scissors() == [(8, 13)]
+  _ = picnic.press("\r")
+  expect picnic.wait().contains("You unfolded 16 squares over Hamper Green.")
+  expect picnic.scores() == (85, 70)
 }
