@@ -65,11 +65,13 @@ pub type App {
   claim can_go_on(@running, @game.board) and keeps_to(@running, @phase, @game)
   claim if @running?.has_moved == true { @past.size > 0 }
 
-// The user only ever aims at a strip that's on offer, and the computer only shows a legal move.
+// The user only ever aims at, or snips for, a strip that's on offer, and the computer only shows a
+// legal move.
 spec fn suits(phase: Phase, position: Game) -> Bool {
   match phase {
     :aiming(strip) => position.turn == :you and aim.can_aim_at(position.board, :you, strip)
-    :snipping(_, hole) => position.turn == :you and hole.is_on_map()
+    :snipping(strip, hole) =>
+      position.turn == :you and aim.can_aim_at(position.board, :you, strip) and hole.is_on_map()
     :planning(strip, plan) => position.turn == :you
       and aim.can_aim_at(position.board, :you, strip)
       and plan.is_sound(position.board, :you)
@@ -438,7 +440,16 @@ pub fn App.pass(edit self) {
 // Points at the move that the computer would make, without making it.
 pub fn App.hint(edit self) {
   claim never panics
-  claim @game == old @game
+  claim identical(self, App { ..old self, phase: @phase })
+
+  // Either the unfolding needs no snip, or it's shown as a plan, which lists all that it needs.
+  claim if old @phase is :aiming(aimed) {
+    match @phase {
+      :aiming(strip) => @game.board.refusal(:you, strip) is none
+      :planning(kept, _) => kept == aimed
+      else => false
+    }
+  }
 
   :aiming(_) = @phase else return
   plan = computer_plan(@game.board, :you, @skill)

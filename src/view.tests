@@ -1377,3 +1377,25 @@ test "a hint's arrows can't move its snip, so Enter gets the cloth that it shows
   expect picnic.wait().contains("You unfolded 16 squares over Hamper Green.")
   expect picnic.scores() == (85, 70)
 }
+
+// Whether the model has an unfolding that covers just these squares.
+fn can_cover(board: Board, squares: Set<Square>) -> Bool {
+  model.every_unfolding(board, :you).any(after => squares_that_differ(board, after) == squares)
+}
+
+test "the snips that a hint marks are enough for the cloth that it shows" (
+  seed: u16,
+  moves: Moves,
+) {
+  set_time_limit(120s)
+  var board = each_position(seed, moves, scatter_span: 12).board
+  if not board.has_room(:you) { return }
+  var picnic = Picnic.on(board, :sleepy)
+  picnic.app.leave_plans()
+  before = copy picnic.app.game
+  _ = picnic.press("h")
+  shown = picnic.map()
+  expect picnic.app.game == before and not picnic.app.can_undo()
+  for hole in shown.marked("8<") { board.snip(:you, hole) }
+  expect can_cover(board, shown.marked("░░"))
+}
