@@ -28,6 +28,7 @@
 12. Whenever it's my turn there's a plan to look at, and looking changes nothing in the game.
 13. A pass changes no square of the map, and neither score.
 14. Undoing a pass brings back exactly the position that I passed in.
+15. A hint marks every snip that its unfolding needs, and changes nothing in the game.
 
 ## Other rules
 - A molehill comes up where you snip, and that square is lost for good. The holes that unfoldings
@@ -39,6 +40,8 @@
 - A pass is one of your moves, and is reported as "You passed." Your next turn starts as it would
   after an unfolding. `u` takes back one pass and its reply.
 - The computer never passes, for either side, and `h` never suggests it.
+- While you're aiming, `h` aims at the computer's move if that's an unfolding. If it's a snip, `h`
+  shows the whole plan, exactly as `p` and then `h` does, and Esc brings back your aim.
 - An edge runs from one corner of the blanket to another on the same line, and may bridge notches.
   The strip is as wide as the edge, and the player chooses how deep it is.
 - The map is 26 by 16, with eight steeples and four ponds, and looks the same upside down. Each
@@ -53,9 +56,9 @@
 - The scissors mark all that a snip would take out of the unfolding on show, and warn if it would
   narrow the strip, or leave none of it to unfold.
 - A turn starts on the largest unfolding, or after a snip, on the strip that it was made for. That's
-  the one on show under the scissors, which after a hint is the one that the hint means to unfold. If
-  it has lost a corner or still lacks one, the turn starts on the narrowest edge that takes in its
-  hem. If none of its hem faces open meadow any more, the turn starts on the largest unfolding.
+  the one on show under the scissors, or that of a plan that you've stopped. If it has lost a corner
+  or still lacks one, the turn starts on the narrowest edge that takes in its hem. If none of its hem
+  faces open meadow any more, the turn starts on the largest unfolding.
 - A turn that would start on the largest unfolding starts on the best plan, if no unfolding fits.
 - A turn that you come back to, by undo or by taking over from the computer, starts as it first did.
   If the computer made your last move, even a snip, it starts as it would after an unfolding.

@@ -42,7 +42,7 @@ covers scores 1. It pays to fence off meadow first, and to fill it later.
 | `s` | Pick up the scissors. The arrows move them, Enter snips, and Esc puts them down |
 | `p` | Plan an unfolding together with the snips that it needs |
 | `x` | Pass, while you're aiming or looking at plans |
-| `h` | Point at the move that a keen computer would make |
+| `h` | Aim at the unfolding that a keen computer would make, or show its whole plan if it would snip first |
 | `f` | Let the computer finish your side. Esc takes it back |
 | `u` | Undo your last move or pass and the reply, or a whole plan |
 | `n` | Change county, before your first move or after the end |

@@ -13,7 +13,6 @@ pub type Phase =
   // The user is looking at what this strip would do.
   | aiming(Strip)
   // The user is holding the scissors over this square, with the strip that the snip is for on show.
-  // After a hint, that strip may not have its corners yet.
   | snipping(Strip, Square)
   // The user is looking at this plan. The strip is the aim to go back to.
   | planning(Strip, Plan)
@@ -105,13 +104,11 @@ pub fn App.new(take county: County, skill: Skill) -> App {
 pub fn App.choices(self) -> List<Strip> { aim.choices(@game.board, :you) }
 pub fn App.plan_choices(self) -> List<Plan> { planner.choices(@game.board) }
 
-// The strip that's most like `wanted`, or else the largest unfolding.
-fn opening_aim(board: Board, wanted: Strip?) -> Strip {
+// The largest unfolding, or the first edge if none fits.
+fn opening_aim(board: Board) -> Strip {
   proved require board.has_room(:you)
   claim aim.can_aim_at(board, :you, result)
-  claim if wanted is some(strip) and aim.can_aim_at(board, :you, strip) { result == strip }
 
-  if wanted is some(strip) and aim.nearest(board, :you, strip) is some(near) { return near }
   aim.choices(board, :you).first() else panic("a player with room has an edge")
 }
 
@@ -147,7 +144,7 @@ fn choosing_phase(board: Board, intended: Intent) -> Phase {
     return :aiming(near)
   }
 
-  largest = opening_aim(board, none)
+  largest = opening_aim(board)
   is_stuck = board.refusal(:you, largest) is not none
   if is_stuck or intended is :spoiled_plan {
     :planning(largest, best_plan(board))
@@ -379,8 +376,9 @@ pub fn App.pick_up_scissors(edit self) {
 pub fn App.put_down_scissors(edit self) {
   claim never panics
   claim @game == old @game
+  claim if old @phase is :snipping(strip, _) { @phase == :aiming(strip) }
 
-  if @phase is :snipping(strip, _) { @phase = :aiming(opening_aim(@game.board, strip)) }
+  if @phase is :snipping(strip, _) { @phase = :aiming(strip) }
 }
 
 pub fn App.move_scissors(edit self, direction: Direction) {
@@ -437,7 +435,7 @@ pub fn App.pass(edit self) {
   @phase = opening_phase(@game, @skill, @is_on_autopilot, @intended, @running)
 }
 
-// Points at the move that the computer would make, without making it.
+// Aims at the unfolding that the computer would make, or shows its whole plan if it would snip.
 pub fn App.hint(edit self) {
   claim never panics
   claim identical(self, App { ..old self, phase: @phase })
@@ -451,11 +449,11 @@ pub fn App.hint(edit self) {
     }
   }
 
-  :aiming(_) = @phase else return
+  :aiming(aimed) = @phase else return
   plan = computer_plan(@game.board, :you, @skill)
   @phase = match plan.first_move() {
     :unfold(strip) => :aiming(strip)
-    :snip(hole) => :snipping(plan.strip, hole)
+    :snip(_) => :planning(aimed, planner.in_playing_order(plan))
   }
 }
 

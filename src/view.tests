@@ -185,13 +185,19 @@ test "the scissors warn that a snip leaves nothing of the strip to unfold" {
   expect picnic.corner(4, 1) == ["::8<[][]"]
 }
 
+// Makes just the first move of a hint, and waits for the reply.
+fn Picnic.make_hinted_move(edit self) {
+  before = copy @app.game
+  @app.leave_plans()
+  _ = @press("h\r")
+  while @app.game == before { @app.beat() }
+  @app.stop_plan()
+  @skip_waiting()
+}
+
 test "after a hinted snip makes a corner, the turn starts on the strip that it freed" {
   var picnic = Picnic.on(County.new(11).board)
-  for _ in 0..6 {
-    _ = picnic.press("h\r")
-    _ = picnic.wait()
-  }
-
+  for _ in 0..6 { picnic.make_hinted_move() }
   screen = picnic.screen()
   expect screen.contains("You snipped a hole")
   expect screen.contains("Edge 2 of 3 facing south, 3 deep: covers 15 squares.")
@@ -200,7 +206,7 @@ test "after a hinted snip makes a corner, the turn starts on the strip that it f
 
 test "a hinted snip shows the strip that it's for, and Esc goes back to a whole edge" {
   var picnic = Picnic.new(["a^", "a.", "a."])
-  expect picnic.press("\x1bh").contains("Snip here?")
+  expect picnic.press("\x1bh").contains("1 snip, covers 2 squares.")
   expect picnic.corner(2, 3) == [`8</\`, "→→░░", "→→░░"]
   expect picnic.press("\x1b").contains("Edge 1 of 1 facing east, 1 deep: refused")
   expect picnic.corner(2, 3) == ["!!><", "→→░░", "→→░░"]
@@ -230,9 +236,10 @@ test "the scissors stay on the map, cut only your cloth, and can be put down" {
 
 test "a hint points at a move, and leaves it to you" {
   var picnic = Picnic.new(["a^", "a.", "a^"])
-  expect picnic.press("\x1bh").contains("Snip here?") and picnic.app.game.board.score(:you) == 3
-  expect picnic.press("\rh\rh").contains("covers 1 square")
+  expect picnic.press("\x1bh").contains("2 snips, covers 1 square.")
+  expect picnic.app.game.board.score(:you) == 3
   _ = picnic.press("\r")
+  _ = picnic.wait()
   expect picnic.corner(2, 3) == [`()/\`, "████", `()/\`]
 }
 
@@ -669,15 +676,12 @@ test "a turn starts on the largest unfolding, with dots on all the others" (
 
 test "hinted snips lead back to their strip, if the rival leaves it alone" (seed: u16) {
   set_time_limit(120s)
-  var app = App.new(County.new(seed), :sleepy)
-  while app.game.turn == :you {
-    app.leave_plans()
-    plan = rival.choose_plan(app.game.board, :you, :keen) else panic("you have room")
-    app.hint()
-    if plan.snips.is_empty() { app.unfold() } else { app.snip() }
-    while app.phase is :watching(_, _, _) { app.beat() }
-    if not plan.snips.is_empty() and app.game.board.refusal(:you, plan.strip) is none {
-      expect app.phase == :aiming(plan.strip)
+  var picnic = Picnic.on(County.new(seed).board, :sleepy)
+  while picnic.app.game.turn == :you {
+    plan = rival.choose_plan(picnic.app.game.board, :you, :keen) else panic("you have room")
+    picnic.make_hinted_move()
+    if not plan.snips.is_empty() and picnic.app.game.board.refusal(:you, plan.strip) is none {
+      expect picnic.app.phase == :aiming(plan.strip)
     }
   }
 }
@@ -1378,6 +1382,24 @@ test "a hint's arrows can't move its snip, so Enter gets the cloth that it shows
   expect picnic.scores() == (85, 70)
 }
 
+test "h shows a snip's plan just as p and h do, and Esc brings back the aim" {
+  var picnic = Picnic.on_turn(3), by_plans = Picnic.on_turn(3)
+  aiming = picnic.press("\t")
+  hinted = picnic.press("h")
+  expect hinted.contains("Plan 3 of 10, facing east, 6 deep: 1 snip, covers 23 squares.")
+  expect picnic.scissors() == [(6, 13)]
+  expect by_plans.press("\tph") == hinted and by_plans.app == picnic.app
+  expect picnic.press("\x1b") == aiming and picnic.scores() == (28, 26)
+  expect words(aiming) == ["Edge 1 of 1 facing west, 2 deep: covers 12 squares."]
+}
+
+test "h aims at an unfolding that needs no snip, and doesn't get the game under way" {
+  var picnic = Picnic.on_turn(1)
+  expect picnic.press("h").contains("Edge 1 of 2 facing east, 3 deep: covers 6 squares.")
+  _ = picnic.press("q")
+  expect picnic.session.has_quit()
+}
+
 // Whether the model has an unfolding that covers just these squares.
 fn can_cover(board: Board, squares: Set<Square>) -> Bool {
   model.every_unfolding(board, :you).any(after => squares_that_differ(board, after) == squares)
@@ -1398,4 +1420,20 @@ test "the snips that a hint marks are enough for the cloth that it shows" (
   expect picnic.app.game == before and not picnic.app.can_undo()
   for hole in shown.marked("8<") { board.snip(:you, hole) }
   expect can_cover(board, shown.marked("░░"))
+}
+
+test "a hint is the plan that p and h show, or its unfolding if it has no snips" (
+  seed: u16,
+  moves: Moves,
+) {
+  set_time_limit(120s)
+  board = each_position(seed, moves, scatter_span: 12).board
+  if not board.has_room(:you) { return }
+  var picnic = Picnic.on(board, :sleepy)
+  picnic.app.leave_plans()
+  _ = picnic.press("\t+ph")
+  by_plans = copy picnic.app.phase
+  :planning(_, plan) = by_plans else panic("p shows a plan")
+  _ = picnic.press("ph")
+  expect picnic.app.phase == if plan.snips.is_empty() { :aiming(plan.strip) } else { by_plans }
 }
