@@ -1437,3 +1437,57 @@ test "a hint is the plan that p and h show, or its unfolding if it has no snips"
   _ = picnic.press("ph")
   expect picnic.app.phase == if plan.snips.is_empty() { :aiming(plan.strip) } else { by_plans }
 }
+
+const ruined = "After this snip, the strip can't be unfolded."
+
+// The squares between two corners, whose columns and rows are counted from 1.
+fn block(from: (Int, Int), to: (Int, Int)) -> Set<Square> {
+  Set.of(all_squares().filter(square => {
+    from.0 <= square.x + 1 <= to.0 and from.1 <= square.y + 1 <= to.1
+  }))
+}
+
+test "the scissors warn of a snip beside the strip that takes its corner, and still make it" {
+  var picnic = Picnic.on_turn(3)
+  screen = picnic.press("--s" + left + up + up)
+  expect picnic.scissors() == [(4, 9)] and picnic.map().marked("░░").is_empty()
+  expect picnic.map().marked("[]") == block((5, 8), (8, 9)) and screen.contains(ruined)
+  _ = picnic.press("\r")
+  expect picnic.wait().contains("Edge 2 of 2 facing north, 2 deep: refused, as it hits a molehill.")
+  expect picnic.scores() == (27, 42)
+}
+
+test "the scissors warn of a snip that takes the strip's other corner" {
+  var picnic = Picnic.on_turn(3, number: 6)
+  expect picnic.scores() == (26, 13)
+  expect picnic.press("s" + right.repeat(3) + down.repeat(4)).contains(ruined)
+  expect picnic.scissors() == [(5, 13)] and picnic.map().marked("[]") == block((5, 9), (8, 12))
+}
+
+test "the scissors warn of a snip beside a strip that's already refused" {
+  var picnic = Picnic.new(["aaa~", "aa..", "aa.^"])
+  expect picnic.press("+").contains("2 deep: refused")
+  expect picnic.press("s" + up + up + right + right).contains(ruined)
+  expect picnic.corner(4, 3) == ["████8<≈≈", "::→→[][]", "!!→→[][]"]
+}
+
+test "any other snip outside the strip gets no mark and no warning" {
+  var picnic = Picnic.on_turn(3)
+  expect words(picnic.press("--s" + left + up + up + left))
+    == ["Snip here? It takes your turn, and this square of cloth."]
+  expect picnic.scissors() == [(3, 9)] and picnic.map().marked("[]").is_empty()
+  expect picnic.map().marked("░░") == block((5, 8), (8, 9))
+  _ = picnic.press("\r")
+  expect picnic.wait().contains("Edge 1 of 2 facing north, 2 deep: covers 8 squares.")
+  expect picnic.scores() == (27, 42)
+}
+
+test "inside the strip, the scissors mark a corner's lane, or else just the hole" {
+  var picnic = Picnic.on_turn(3)
+  expect picnic.press("--s" + up)
+    .contains("This cuts a corner off, so the strip will be narrower, and won't cover [].")
+  expect picnic.scissors() == [(5, 10)] and picnic.map().marked("[]") == block((5, 8), (5, 9))
+  expect picnic.press(down + right)
+    .contains("When this strip unfolds, the hole will be repeated at [].")
+  expect picnic.scissors() == [(6, 11)] and picnic.map().marked("[]") == block((6, 8), (6, 8))
+}
