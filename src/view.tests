@@ -1491,3 +1491,41 @@ test "inside the strip, the scissors mark a corner's lane, or else just the hole
     .contains("When this strip unfolds, the hole will be repeated at [].")
   expect picnic.scissors() == [(6, 11)] and picnic.map().marked("[]") == block((6, 8), (6, 8))
 }
+
+test "on every square of your cloth, the scissors show what you can unfold after that snip" (
+  seed: u16,
+  moves: Moves,
+) {
+  set_time_limit(120s)
+  board = each_position(seed, moves, scatter_span: 9).board
+  if not board.has_room(:you) { return }
+  var picnic = Picnic.on(board, :sleepy), rng = random.new(seed)
+  picnic.app.leave_plans()
+  _ = picnic.press("\t".repeat(rng.below(4)) + ["", "+", "++", "-"][rng.below(4)])
+  (strip, aimed) = (picnic.aim(), picnic.map())
+  landings = aimed.marked("░░").union(aimed.marked("><"))
+  for hole in cloth_of(board, :you) {
+    picnic.hold_scissors_over(hole)
+    (shown, advice) = (picnic.map(), commentary.advice(picnic.app))
+    picnic.app.put_down_scissors()
+    var snipped = copy board
+    snipped.snip(:you, hole)
+    edges = model.edges(snipped, :you)
+    if advice == ruined {
+      expect shown.marked("░░").is_empty()
+    } else if not shown.has_snags() {
+      expect edges.any(edge => {
+        model.unfolded(snipped, :you, Strip { ..strip, edge }) is some(after)
+          and squares_that_differ(snipped, after) == shown.marked("░░")
+      })
+    }
+
+    if strip.has(hole) { continue }
+    if edges.has(strip.edge) {
+      expect advice == "" and shown.marked("[]").is_empty()
+      expect shown.marked("░░") == aimed.marked("░░")
+    } else {
+      expect advice == ruined and shown.marked("[]") == landings
+    }
+  }
+}
