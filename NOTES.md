@@ -29,6 +29,8 @@
 13. A pass changes no square of the map, and neither score.
 14. Undoing a pass brings back exactly the position that I passed in.
 15. A hint marks every snip that its unfolding needs, and changes nothing in the game.
+16. If the scissors are on any square of my cloth and nothing shows as blocked, then after that snip I
+    can unfold exactly the new cloth on show, unless my rival takes some of those squares.
 
 ## Other rules
 - A molehill comes up where you snip, and that square is lost for good. The holes that unfoldings
@@ -55,6 +57,9 @@
 - In a preview, cloth that would land anywhere off the map is marked on the hedge.
 - The scissors mark all that a snip would take out of the unfolding on show, and warn if it would
   narrow the strip, or leave none of it to unfold.
+- A snip outside the strip that would take away one of its corners marks all of its unfolding with
+  `[]`, even if it's already refused, and says "After this snip, the strip can't be unfolded." You may
+  still make it. Any other snip outside the strip gets no mark and no warning.
 - A turn starts on the largest unfolding, or after a snip, on the strip that it was made for. That's
   the one on show under the scissors, or that of a plan that you've stopped. If it has lost a corner
   or still lacks one, the turn starts on the narrowest edge that takes in its hem. If none of its hem

@@ -145,8 +145,8 @@ and maps of scattered scraps.
   board, in random positions and on every blanket that fits in three by three.
 - That the keys reach every unfolding that the model finds, and that each preview is drawn on the
   right squares and in the right colors. The map is read back from the screen.
-- That the preview under the scissors is what the snip leaves, for a snip inside the strip. One just
-  outside it can block the unfolding with no warning (see REVIEWS.md).
+- That the preview under the scissors is what the snip leaves, on every square of your cloth, and that
+  a snip outside the strip is warned of exactly when it takes away a corner.
 - That each mark that the advice names is on the screen, and that a move is reported by its size and
   its parish.
 - Where a turn starts if a snip's strip has lost a corner or lacks one, that other turns start on the

@@ -241,11 +241,15 @@ pub fn nearest(board: Board, player: Player, wanted: Strip) -> Strip? {
   strips_behind(board, player, closest.edge).last_where(strip => strip.depth <= wanted.depth)
 }
 
-// What would be left to unfold of the strip, if this square of it were snipped.
+// What would be left to unfold of the strip, if this square of the player's cloth were snipped.
 pub fn left_after_snip(board: Board, player: Player, strip: Strip, hole: Square) -> Strip? {
-  require board.lifts(player, strip, hole)
+  require board.at(hole).is_cloth_of(player)
 
   var snipped = copy board
-  snipped.snip(player, hole) catch _ { panic("a strip only lifts the player's cloth") }
-  nearest(snipped, player, strip)
+  snipped.snip(player, hole) catch _ { panic("the player's own cloth can be snipped") }
+  if strip.has(hole) { return nearest(snipped, player, strip) }
+
+  // A snip just ahead of the lane past an end makes hem there, which takes away the corner. The
+  // wider strip would land on the molehill.
+  if snipped.has_edge(player, strip.edge) { strip } else { none }
 }

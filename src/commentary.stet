@@ -110,9 +110,10 @@ pub fn advice(app: App) -> Text {
       "The cloth marked !! would land on ><. Snip it with s, or try another strip."
     }
     :aiming(_) if not app.can_undo() => "Yours is the red blanket. Press ? for the rules."
-    :snipping(strip, hole) if app.game.board.lifts(:you, strip, hole) => {
+    :snipping(strip, hole) if app.game.board.at(hole).is_cloth_of(:you) => {
       match aim.left_after_snip(app.game.board, :you, strip, hole) {
         none => "After this snip, the strip can't be unfolded."
+        some(_) if not strip.has(hole) => ""
         some(rest) if Strip { ..rest, depth: strip.depth }.has(hole) => {
           "When this strip unfolds, the hole will be repeated at []."
         }

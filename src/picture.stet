@@ -117,7 +117,7 @@ pub fn draw(edit frame: Frame, app: App) {
   if app.phase is :aiming(_) { mark_reach(edit marks, board, app.choices()) }
   if app.phase is :planning(_, plan) { mark_plan(edit marks, board, plan) }
   if app.strip_on_show() is some((player, strip)) { mark_strip(edit marks, board, player, strip) }
-  if app.phase is :snipping(strip, hole) and board.lifts(:you, strip, hole) {
+  if app.phase is :snipping(strip, hole) and board.at(hole).is_cloth_of(:you) {
     mark_snip(edit marks, board, strip, hole)
   }
 

@@ -569,7 +569,7 @@ test "a game goes just the same if you keep asking to quit, and playing on" (
 }
 
 fn Picnic.hold_scissors_over(edit self, hole: Square) {
-  _ = @press("s")
+  if @app.phase is not :snipping(_, _) { _ = @press("s") }
   :snipping(_, start) = @app.phase else panic("s picks up the scissors")
   (dx, dy) = (hole.x - start.x, hole.y - start.y)
   across = (if dx < 0 { left } else { right }).repeat(dx.abs())
@@ -1507,7 +1507,6 @@ test "on every square of your cloth, the scissors show what you can unfold after
   for hole in cloth_of(board, :you) {
     picnic.hold_scissors_over(hole)
     (shown, advice) = (picnic.map(), commentary.advice(picnic.app))
-    picnic.app.put_down_scissors()
     var snipped = copy board
     snipped.snip(:you, hole)
     edges = model.edges(snipped, :you)
