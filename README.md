@@ -108,9 +108,14 @@ on the screen, or which key does what, apart from quitting.
 - On your turn there's always an edge to aim at. Every legal unfolding is among the strips that the
   game offers, and you only ever aim at one of those strips.
 - A strip's preview has exactly the squares that unfolding it now would cover, and has a blocked square
-  exactly when it would be refused. What a snip would leave of that unfolding isn't proved.
+  exactly when it would be refused.
+- The scissors are only ever held for one of those strips. The part of it that a snip is said to leave
+  can be unfolded after that snip and any reply, onto exactly its squares of the preview, unless
+  something lies on one of them. That the scissors mark no more as lost than they must is only tested.
+- A hint changes nothing but what's on show. That's an unfolding that fits, or a plan, which lists all
+  of its snips and keeps your aim to go back to. That it's the computer's choice is only tested.
 - The strip that's unfolded is the one that you aimed at, and the square that's snipped is the one
-  under the scissors. Aiming, moving the scissors and hints change neither the map nor the turn.
+  under the scissors. Aiming and moving the scissors change neither the map nor the turn.
 - After you snip for a strip, your next choice of move starts on that strip if the game offers it,
   unless your rival has spoiled your plan.
 
@@ -145,8 +150,8 @@ and maps of scattered scraps.
   board, in random positions and on every blanket that fits in three by three.
 - That the keys reach every unfolding that the model finds, and that each preview is drawn on the
   right squares and in the right colors. The map is read back from the screen.
-- That the preview under the scissors is what the snip leaves, on every square of your cloth, and that
-  a snip outside the strip is warned of exactly when it takes away a corner.
+- That the cloth drawn under the scissors is what the snip leaves, on every square of your cloth, and
+  that a snip outside the strip is warned of exactly when it takes away a corner.
 - That each mark that the advice names is on the screen, and that a move is reported by its size and
   its parish.
 - Where a turn starts if a snip's strip has lost a corner or lacks one, that other turns start on the
@@ -176,5 +181,5 @@ and maps of scattered scraps.
 | plans, rival | Finding moves, and the computer's choice among them |
 | aim, planner, app | What the user can point at, plan and do |
 | picture, commentary, view, main | The map, the words, the keys and the terminal |
-| proofs/ | Lemmas for the claims in board and plans |
+| proofs/ | Lemmas for the claims in board, plans and aim |
 | model, positions, sketch, drawn_map | For tests: the slow model, boards to try, and reading the screen |

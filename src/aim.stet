@@ -1,7 +1,9 @@
 // The strips that a player can point at, and what each would do.
 import ./board { Board, Player }
-import ./geometry { Depth, Edge, Square, Strip }
+import ./geometry { Depth, Edge, Square, Strip, map_width }
 import ./plans { cloth_behind, crossing, ends_in_cloth, greatest_depth, has_open_lane, stretches }
+
+part proofs/aim
 
 // The strip's squares of cloth. Those that are `clear` would land on open meadow, and `snags`
 // wouldn't.
@@ -210,12 +212,37 @@ pub fn choices(board: Board, player: Player) -> List<Strip> {
   found.sorted_by(((_, size)) => -size).map(((strip, _)) => strip)
 }
 
+// Whether the two face the same way from the same line, and `outer` has all of `inner`'s lanes.
+spec fn lies_within(inner: Edge, outer: Edge) -> Bool {
+  inner.facing == outer.facing
+    and inner.line == outer.line
+    and outer.first <= inner.first
+    and inner.last <= outer.last
+}
+
+// Whether this would be an edge on offer but for lanes with no cloth at its ends.
+spec fn has_loose_ends(board: Board, player: Player, edge: Edge) -> Bool {
+  plans.is_inland(edge)
+    and has_open_lane(board, player, edge)
+    and not board.has_hem(player, edge, edge.first - 1)
+    and not board.has_hem(player, edge, edge.last + 1)
+    and every lane in edge.first..=edge.last {
+      crossing(board, player, edge.facing, edge.line, lane) != :carries_on
+    }
+}
+
 // The strip that the player can choose now that's most like `wanted`, whose corners may have been
 // snipped off, or not made yet. Its edge is the narrowest that takes in what's left of `wanted`'s
 // hem. Returns none if that has no meadow in front of it.
 pub fn nearest(board: Board, player: Player, wanted: Strip) -> Strip? {
   claim if result is some(strip) { can_aim_at(board, player, strip) }
+  claim if result is not none { has_open_lane(board, player, wanted.edge) }
   claim if can_aim_at(board, player, wanted) { result == wanted }
+
+  // It's only wider than `wanted` if the hem runs on past one of that one's ends.
+  claim if result is some(strip) and has_loose_ends(board, player, wanted.edge) {
+    lies_within(strip.edge, wanted.edge) and strip.depth <= wanted.depth
+  }
 
   if not faces_meadow(board, player, wanted.edge) { return none }
   hem = cloth_behind(board, player, wanted.edge, 0)
@@ -236,20 +263,86 @@ pub fn nearest(board: Board, player: Player, wanted: Strip) -> Strip? {
   }
 
   closest = try wide_enough.min_by(choice => choice.edge.last - choice.edge.first)
+  prove if has_loose_ends(board, player, wanted.edge) {
+    lies_within(closest.edge, wanted.edge)
+  } by {
+    spec tight = trimmed(board, player, wanted.edge)
+    prove hem.has(wanted.edge.behind(tight.first, 0)) and hem.has(wanted.edge.behind(tight.last, 0))
+    prove every square in hem { Strip { edge: tight, depth: 1 }.has(square) }
+    prove any choice in wide_enough { choice.edge == tight }
+    prove closest.edge == tight
+  }
+
   prove if is_on_offer { closest.edge == wanted.edge }
   prove if is_on_offer { strips_behind(board, player, closest.edge).has(wanted) }
   strips_behind(board, player, closest.edge).last_where(strip => strip.depth <= wanted.depth)
 }
 
+// Whether the player's cloth in `after` is just what they had in `before`, less the hole.
+spec fn has_lost_only(after: Board, before: Board, player: Player, hole: Square) -> Bool {
+  every square: Square {
+    after.at(square).is_cloth_of(player)
+      == (square != hole and before.at(square).is_cloth_of(player))
+  }
+}
+
+// Whether `rest` copies the same cloth to the same squares as its part of the strip would have,
+// less the hole, and is refused only if one of those squares isn't open meadow.
+spec fn unfolds_what_is_left(
+  later: Board,
+  before: Board,
+  player: Player,
+  strip: Strip,
+  hole: Square,
+  rest: Strip,
+) -> Bool {
+  lies_within(rest.edge, strip.edge)
+    and every square: Square {
+      later.lifts(player, rest, square)
+        == (before.lifts(player, strip, square) and square != hole and rest.has(square))
+    }
+    and (later.refusal(player, rest) is none) == every square: Square {
+      if later.lifts(player, rest, square) { later.at(strip.edge.reflect(square)) == :meadow }
+    }
+}
+
 // What would be left to unfold of the strip, if this square of the player's cloth were snipped.
 pub fn left_after_snip(board: Board, player: Player, strip: Strip, hole: Square) -> Strip? {
-  require board.at(hole).is_cloth_of(player)
+  proved require can_aim_at(board, player, strip) and board.at(hole).is_cloth_of(player)
+
+  // What's said to be left can be unfolded after the snip, whatever the other player then does,
+  // unless something lies where it would land.
+  claim if result is some(rest) {
+    every later: Board {
+      if has_lost_only(later, board, player, hole) {
+        unfolds_what_is_left(later, board, player, strip, hole, rest)
+      }
+    }
+  }
 
   var snipped = copy board
   snipped.snip(player, hole) catch _ { panic("the player's own cloth can be snipped") }
-  if strip.has(hole) { return nearest(snipped, player, strip) }
 
-  // A snip just ahead of the lane past an end makes hem there, which takes away the corner. The
-  // wider strip would land on the molehill.
-  if snipped.has_edge(player, strip.edge) { strip } else { none }
+  // From outside the strip, a snip just ahead of the lane past an end makes hem there, which takes
+  // away the corner. The wider strip would land on the molehill.
+  if not strip.has(hole) and not snipped.has_edge(player, strip.edge) { return none }
+  rest = if strip.has(hole) { try nearest(snipped, player, strip) } else { strip }
+  prove lies_within(rest.edge, strip.edge)
+      and rest.depth <= strip.depth
+      and snipped.has_edge(player, rest.edge) by {
+    if strip.has(hole) {
+      a_snip_inside_only_loosens_ends(board, snipped, player, strip, hole)
+      only_edges_are_offered(snipped, player, rest.edge)
+    }
+  }
+
+  prove every later: Board {
+    if has_lost_only(later, board, player, hole) {
+      unfolds_what_is_left(later, board, player, strip, hole, rest)
+    }
+  } by {
+    a_part_unfolds_what_is_left(later, snipped, board, player, strip, hole, rest)
+  }
+
+  rest
 }

@@ -101,6 +101,8 @@ fn mark_strip(edit marks: Map<Square, Tile>, board: Board, player: Player, strip
 
 // Marks all that the snip takes out of the unfolding. At a corner, that's the hole's whole lane.
 fn mark_snip(edit marks: Map<Square, Tile>, board: Board, strip: Strip, hole: Square) {
+  proved require aim.can_aim_at(board, :you, strip) and board.at(hole).is_cloth_of(:you)
+
   left = aim.left_after_snip(board, :you, strip, hole)
   preview = aim.preview(board, :you, strip)
   for square in preview.clear + preview.snags {
