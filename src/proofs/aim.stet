@@ -53,7 +53,6 @@ proof fn a_snip_inside_only_loosens_ends(
   prove every lane in first..=last {
     crossing(snipped, player, facing, line, lane) != :carries_on
   } by {
-    prove crossing(before, player, facing, line, lane) != :carries_on
     loses_only_the_hole(snipped, before, player, hole, strip.edge, lane)
   }
 
@@ -82,11 +81,5 @@ proof fn a_part_unfolds_what_is_left(
   } by {
     loses_only_the_hole(snipped, before, player, hole, rest.edge, lane)
     loses_only_the_hole(later, before, player, hole, rest.edge, lane)
-  }
-
-  prove later.has_edge(player, rest.edge)
-  prove every square: Square {
-    later.snags(player, rest, square)
-      == (later.lifts(player, rest, square) and later.at(strip.edge.reflect(square)) != :meadow)
   }
 }
