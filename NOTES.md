@@ -1,13 +1,7 @@
 # Notes
 
 ## Open questions
-- What should `x` do once the rival can't unfold any more, even by snipping? The turn would come
-  straight back, so you could pass for ever, and rule 5 says that every game ends. For now, `x` does
-  nothing there, so your last snips can still be forced, even at a loss. A pass could end the game
-  instead, but SPEC.md and rule 5 would have to let it end while you could still unfold.
-- Should the scissors start on (5, 13) on turn 3 of county 11, as case 6 of the ticket on passing
-  says? They started on (5, 12) before it, and still do, since it keeps games without passes as they
-  were.
+None.
 
 ## Rules that must always hold
 1. My new cloth is an exact mirror image of the strip that I chose, holes and all.
@@ -38,7 +32,8 @@
 - "Even after snipping" means any number of snips. So a player is in the game for as long as their
   cloth touches open meadow.
 - `x` passes while you're aiming or looking at plans, as often as you like, unless the rival can't
-  unfold any more. At any other time it does nothing. The side panel lists it only if you can pass.
+  unfold any more. At any other time it does nothing, even if your last snips then cost you the win.
+  The side panel lists it only if you can pass.
 - A pass is one of your moves, and is reported as "You passed." Your next turn starts as it would
   after an unfolding. `u` takes back one pass and its reply.
 - The computer never passes, for either side, and `h` never suggests it.

@@ -26,6 +26,9 @@ square is lost for good.
     ██████  /\        ██()██  /\        ██()████/\██
     ██████            ██████            ████████████
 
+The scissors mark with `[]` all that a snip would take out of the unfolding on show. That's the whole
+of it if a snip beside the strip would take away one of its corners.
+
 **Pass.** It costs nothing, and you may do it as often as you like. Your rival then moves as usual,
 and never passes. Once your rival can't unfold any more, even by snipping, you can't pass, or the
 game might never end.
@@ -52,7 +55,8 @@ covers scores 1. It pays to fence off meadow first, and to fill it later.
 ## Planning
 After the opening, most good moves need snips first. While you're aiming, `p` shows the best *plan*:
 an unfolding, with scissors (`8<`) on every square that has to be snipped for it. If no unfolding
-fits, your turn starts there, unless you're in the middle of snipping for a strip.
+fits, your turn starts there, unless you're in the middle of snipping for a strip. A hint that needs a
+snip is shown as a plan too.
 
     ::::→→░░░░░░      Plan 1 of 1, facing east, 3 deep: 1 snip, covers 8 squares.
     ::8<→→░░/\░░      Gains 7 in 2 turns.
