@@ -25,6 +25,19 @@ fn Picnic.on(board: Board, skill: Skill = :keen, number: u16 = 1) -> Picnic {
 
 fn Picnic.new(rows: [Str]) -> Picnic { Picnic.on(sketch(rows)) }
 
+// A test that calls this runs once for each kind of position. The rival is sleepy, for speed.
+fn Picnic.at_random(seed: u16, moves: Moves, scatter_span: Int = 26) -> Picnic {
+  Picnic.on(each_position(seed, moves, scatter_span).board, :sleepy, seed)
+}
+
+// The same, but aiming even if the turn started on a plan. Returns none if you have no room.
+fn Picnic.aiming_at_random(seed: u16, moves: Moves, scatter_span: Int = 26) -> Picnic? {
+  var picnic = Picnic.at_random(seed, moves, scatter_span)
+  if not picnic.app.game.board.has_room(:you) { return none }
+  picnic.app.leave_plans()
+  picnic
+}
+
 fn Picnic.frame(edit self) -> tui.Frame {
   edit app = @app
   @session.render((edit provider) => with ui.View = edit provider { show(edit app) })
@@ -187,16 +200,15 @@ test "the scissors warn that a snip leaves nothing of the strip to unfold" {
 
 // Makes just the first move of a hint, and waits for the reply.
 fn Picnic.make_hinted_move(edit self) {
-  before = copy @app.game
   @app.leave_plans()
   _ = @press("h\r")
-  while @app.game == before { @app.beat() }
+  if @app.running is not none { @skip_to_move() }
   @app.stop_plan()
   @skip_waiting()
 }
 
 test "after a hinted snip makes a corner, the turn starts on the strip that it freed" {
-  var picnic = Picnic.on(County.new(11).board)
+  var picnic = Picnic.on_turn(1)
   for _ in 0..6 { picnic.make_hinted_move() }
   screen = picnic.screen()
   expect screen.contains("You snipped a hole")
@@ -284,14 +296,6 @@ test "? shows all of the rules, and the key that closes them doesn't move" {
   expect picnic.press(each("\x1b", "\r", "?")) == before
 }
 
-// County 11 with the keen rival, after Enter and the reply.
-fn Picnic.on_second_turn() -> Picnic {
-  var picnic = Picnic.on(County.new(11).board, number: 11)
-  _ = picnic.press("\r")
-  _ = picnic.wait()
-  picnic
-}
-
 // All that's drawn to the left and right of the box that's on the screen.
 fn beside_box(screen: Str) -> Text {
   lines = screen.lines()
@@ -310,7 +314,7 @@ fn beside_box(screen: Str) -> Text {
 }
 
 test "nothing shows beside the rules, or the question" {
-  var picnic = Picnic.on_second_turn()
+  var picnic = Picnic.on_turn(2)
   picnic.session.resize((each(80, 81, 82, 133), each(24, 25, 50)))
   expect beside_box(picnic.press(each("?", "q"))) == ""
 }
@@ -333,12 +337,12 @@ test "q asks after an unfolding, after a snip, and after undoing the game's last
 test "q asks after a first move that the computer made for you" {
   var picnic = Picnic.new(["a..."])
   _ = picnic.press("f")
-  while picnic.app.game.board.score(:you) == 1 { picnic.app.beat() }
+  picnic.skip_to_move()
   expect picnic.press("q").contains(question) and not picnic.session.has_quit()
 }
 
 test "the question ignores other keys, n closes it, and y quits only while it's open" {
-  var picnic = Picnic.on_second_turn()
+  var picnic = Picnic.on_turn(2)
   before = picnic.screen()
   asking = picnic.press("q")
   expect asking.contains(question)
@@ -350,14 +354,14 @@ test "the question ignores other keys, n closes it, and y quits only while it's 
 }
 
 test "Esc closes the question, and leaves the scissors where they were" {
-  var picnic = Picnic.on_second_turn()
+  var picnic = Picnic.on_turn(2)
   before = picnic.press("s" + up)
   expect before.contains("8<") and picnic.press("q").contains(question)
   expect picnic.press("\x1b") == before
 }
 
 test "the rival waits for the answer, and then moves" {
-  var picnic = Picnic.on(County.new(11).board)
+  var picnic = Picnic.on_turn(1)
   before = picnic.press("\r")
   _ = picnic.press("q")
   for _ in 0..100 {
@@ -373,7 +377,7 @@ test "the rival waits for the answer, and then moves" {
 }
 
 test "Esc closes the question, and the computer goes on playing your side" {
-  var picnic = Picnic.on_second_turn()
+  var picnic = Picnic.on_turn(2)
   expect picnic.press("fq").contains(question)
   expect picnic.press("\x1b").contains("The computer is playing your side")
   expect picnic.wait().contains("Neither of you can unfold")
@@ -382,7 +386,7 @@ test "Esc closes the question, and the computer goes on playing your side" {
 }
 
 test "in a small terminal the question replaces the notice, and resizing doesn't close it" {
-  var picnic = Picnic.on_second_turn()
+  var picnic = Picnic.on_turn(2)
   picnic.session.resize((60, 20))
   notice = picnic.screen()
   expect picnic.press("q").trim() == question
@@ -394,7 +398,7 @@ test "in a small terminal the question replaces the notice, and resizing doesn't
 }
 
 test "q and y quit, however small the terminal is" {
-  var picnic = Picnic.on_second_turn()
+  var picnic = Picnic.on_turn(2)
   picnic.session.resize(each((60, 20), (1, 1), (0, 0)))
   _ = picnic.press("q")
   expect not picnic.session.has_quit()
@@ -403,13 +407,13 @@ test "q and y quit, however small the terminal is" {
 }
 
 test "q only closes the rules, and a second q asks" {
-  var picnic = Picnic.on_second_turn()
+  var picnic = Picnic.on_turn(2)
   before = picnic.screen()
   expect picnic.press("?q") == before and picnic.press("q").contains(question)
 }
 
 test "q only closes the rules before your first move too, and a second q quits" {
-  var picnic = Picnic.on_second_turn()
+  var picnic = Picnic.on_turn(2)
   before = picnic.press("u")
   expect picnic.press("?q") == before and not picnic.session.has_quit()
   _ = picnic.press("q")
@@ -417,7 +421,7 @@ test "q only closes the rules before your first move too, and a second q quits" 
 }
 
 test "q asks if a small terminal hides the rules, and they come back after the question" {
-  var picnic = Picnic.on_second_turn()
+  var picnic = Picnic.on_turn(2)
   rules = picnic.press("?")
   picnic.session.resize((60, 20))
   expect picnic.press("q").contains(question)
@@ -456,7 +460,7 @@ test "whatever is pressed, the screen fits and Enter does what's previewed" (
   moves: Moves,
 ) {
   set_time_limit(120s)
-  var picnic = Picnic.on(each_position(seed, moves).board, :sleepy, seed)
+  var picnic = Picnic.at_random(seed, moves)
   var rng = random.new(seed)
   for _ in 0..60 {
     key = some_keys[rng.below(some_keys.size)]
@@ -481,7 +485,7 @@ test "the game fits any terminal that's large enough, and waits in any other" (
   moves: Moves,
 ) {
   set_time_limit(120s)
-  var picnic = Picnic.on(each_position(seed, moves, scatter_span: 9).board, :sleepy, seed)
+  var picnic = Picnic.at_random(seed, moves, scatter_span: 9)
   var rng = random.new(seed)
   for _ in 0..30 {
     columns = [0, 1, 79, 80, 81, rng.below(300)][rng.below(6)]
@@ -511,7 +515,7 @@ fn all_keys() -> List<Text> {
 
 test "no key but y, n and Esc does anything to the question" {
   set_time_limit(120s)
-  var picnic = Picnic.on_second_turn()
+  var picnic = Picnic.on_turn(2)
   _ = picnic.press(each("", "s", "\r", "f", "?"))
   picnic.session.resize((60, 20))
   _ = picnic.press("q")
@@ -544,8 +548,8 @@ test "a game goes just the same if you keep asking to quit, and playing on" (
   moves: Moves,
 ) {
   set_time_limit(120s)
-  board = each_position(seed, moves, scatter_span: 9).board
-  var steady = Picnic.on(board, :sleepy, seed), wavering = Picnic.on(board, :sleepy, seed)
+  var steady = Picnic.at_random(seed, moves, scatter_span: 9)
+  var wavering = Picnic { app: steady.app, session: ui.Session.new((80, 24)) }
   var rng = random.new(seed)
 
   // Between games, n would give each of them a different county.
@@ -645,9 +649,9 @@ test "the keys reach every unfolding, and each does just what's drawn" (seed: u1
   set_time_limit(120s)
 
   // A whole map of scraps has hundreds of edges, and each takes several screens.
-  board = each_position(seed, moves, scatter_span: 7).board
-  if not board.has_room(:you) { return }
-  var picnic = Picnic.on(board, :sleepy), previewed = Set<Board>()
+  var picnic = Picnic.aiming_at_random(seed, moves, scatter_span: 7) else return
+  board = copy picnic.app.game.board
+  var previewed = Set<Board>()
   by_tab = picnic.tour("\t", (edit visited) => previewed.extend(visited.previews_from_here()))
   expect previewed == model.every_unfolding(board, :you)
 
@@ -688,15 +692,15 @@ test "hinted snips lead back to their strip, if the rival leaves it alone" (seed
 
 test "the rival makes the move that it has shown" (seed: u16, moves: Moves) {
   set_time_limit(120s)
-  var picnic = Picnic.on(each_position(seed, moves).board, :sleepy)
+  var picnic = Picnic.at_random(seed, moves)
   _ = picnic.press("s\r")
   if picnic.app.game.turn != :rival { return }
   before = copy picnic.app.game.board
   var shown = picnic.map()
-  while picnic.app.game.board == before {
-    shown = picnic.map()
-    picnic.app.beat()
-  }
+  picnic.until_next_move((edit watched) => {
+    shown = watched.map()
+    watched.app.beat()
+  })
 
   expect shown.marked("░░").union(shown.marked("8<"))
     == squares_that_differ(before, picnic.app.game.board)
@@ -704,7 +708,7 @@ test "the rival makes the move that it has shown" (seed: u16, moves: Moves) {
 
 test "however you come back to a turn, it starts as it first did" (seed: u16, moves: Moves) {
   set_time_limit(120s)
-  var picnic = Picnic.on(each_position(seed, moves, scatter_span: 9).board, :sleepy)
+  var picnic = Picnic.at_random(seed, moves, scatter_span: 9)
   var rng = random.new(seed), starts = List<(Game, Text)>()
   picnic.skip_waiting()
   while starts.size < 6 and picnic.app.game.turn == :you {
@@ -749,9 +753,7 @@ fn Picnic.tour_deepening(edit self, visit: fn(edit Picnic)) {
 
 test "each mark that the advice names is on the map or the hedge" (seed: u16, moves: Moves) {
   set_time_limit(120s)
-  board = each_position(seed, moves, scatter_span: 7).board
-  if not board.has_room(:you) { return }
-  var picnic = Picnic.on(board, :sleepy)
+  var picnic = Picnic.aiming_at_random(seed, moves, scatter_span: 7) else return
   picnic.tour_deepening(
     (edit visited) => for key in ["s", "\x1b"] {
       map = visited.press(key).lines()[1..19].join("\n")
@@ -793,10 +795,8 @@ test "an unfolding is reported by its size, and a parish that it lands in" (
   moves: Moves,
 ) {
   set_time_limit(120s)
-  board = each_position(seed, moves).board
-  if not board.has_room(:you) { return }
-  var app = Picnic.on(board, :sleepy, seed).app
-  app.leave_plans()
+  var app = Picnic.aiming_at_random(seed, moves)?.app else return
+  board = copy app.game.board
   for _ in app.choices() {
     var after = copy app
     after.unfold()
@@ -903,15 +903,24 @@ test "s and f do from a plan what they would have done from the aim" {
   expect planning.app == aiming.app
 }
 
-// Lets time pass until one more move has been made.
-fn Picnic.wait_for_move(edit self) {
+// Calls `pass_time` until one more move has been made.
+fn Picnic.until_next_move(edit self, pass_time: fn(edit Picnic)) {
   before = copy @app.game
   while @app.game == before {
     expect @app.phase is :watching(_, _, _)
-    @session.advance(beat)
-    _ = @screen()
+    pass_time(edit self)
   }
 }
+
+fn Picnic.wait_for_move(edit self) {
+  @until_next_move((edit picnic) => {
+    picnic.session.advance(beat)
+    _ = picnic.screen()
+  })
+}
+
+// This is quicker than `wait_for_move`, since it draws nothing.
+fn Picnic.skip_to_move(edit self) { @until_next_move((edit picnic) => picnic.app.beat()) }
 
 test "Enter or Space plays the whole plan, and one u takes it back" {
   var picnic = Picnic.on_turn(3)
@@ -1080,15 +1089,9 @@ test "after a snip, a turn starts on a plan only if the snip's strip is gone" {
 }
 
 test "Enter alone plays a whole game" {
-  var picnic = Picnic.on(County.new(14).board, number: 14)
-  for press in 1..=17 {
-    _ = picnic.press("\r")
-    picnic.skip_waiting()
-    if press == 12 {
-      expect picnic.screen().contains(spoiled) and picnic.scores() == (133, 163)
-    }
-  }
-
+  var picnic = Picnic.on_turn(13, number: 14)
+  expect picnic.screen().contains(spoiled) and picnic.scores() == (133, 163)
+  picnic = Picnic.on_turn(18, number: 14)
   expect picnic.scores() == (144, 228)
   expect words(picnic.screen())
     == ["Plan 1 of 1, facing south, 1 deep: 2 snips, covers 1 square.", "Loses 1 in 3 turns."]
@@ -1109,12 +1112,10 @@ test "there's always a plan to look at, it's drawn as the model has it, and noth
   moves: Moves,
 ) {
   set_time_limit(120s)
-  board = each_position(seed, moves, scatter_span: 12).board
-  if not board.has_room(:you) { return }
-  var picnic = Picnic.on(board), rng = random.new(seed)
-  picnic.app.leave_plans()
+  var picnic = Picnic.aiming_at_random(seed, moves, scatter_span: 12) else return
+  var rng = random.new(seed)
   before = (picnic.press("\t+"), copy picnic.app)
-  offered = model.every_plan(board, :you).values().flat_map(depths => depths)
+  offered = model.every_plan(picnic.app.game.board, :you).values().flat_map(depths => depths)
   for _ in 0..4 {
     screen = picnic.browse_plans(edit rng)
     shown = picnic.map()
@@ -1142,8 +1143,7 @@ fn Picnic.play_as_shown(edit self) {
       return
     }
 
-    expect @app.phase is :watching(_, _, _)
-    while @app.game == before { @app.beat() }
+    @skip_to_move()
     if before.turn == :rival { continue }
     turns += 1
     changed = squares_that_differ(before.board, @app.game.board)
@@ -1164,8 +1164,7 @@ fn Picnic.play_as_shown(edit self) {
 
 test "a plan does just what was shown, or stops as soon as it's spoiled" (seed: u16, moves: Moves) {
   set_time_limit(120s)
-  board = each_position(seed, moves, scatter_span: 12).board
-  var picnic = Picnic.on(board, :sleepy), rng = random.new(seed)
+  var picnic = Picnic.at_random(seed, moves, scatter_span: 12), rng = random.new(seed)
   for _ in 0..5 {
     if picnic.app.game.turn != :you { return }
     _ = picnic.browse_plans(edit rng)
@@ -1273,12 +1272,7 @@ test "x does nothing while a move is on show, or the game waits" {
 }
 
 test "a pass saves two snips, the rival plays on to the end, and u takes all of that back" {
-  var picnic = Picnic.on(County.new(24).board, number: 24)
-  for _ in 0..17 {
-    _ = picnic.press("\r")
-    picnic.skip_waiting()
-  }
-
+  var picnic = Picnic.on_turn(18, number: 24)
   before = picnic.screen()
   expect picnic.scores() == (183, 185)
   expect before.contains("Plan 1 of 1, facing south, 1 deep: 2 snips, covers 1 square.")
@@ -1320,7 +1314,7 @@ test "a pass only gives the rival the turn, and yours then starts afresh" (
   moves: Moves,
 ) {
   set_time_limit(120s)
-  var picnic = Picnic.on(each_position(seed, moves, scatter_span: 12).board, :sleepy)
+  var picnic = Picnic.at_random(seed, moves, scatter_span: 12)
   var rng = random.new(seed)
   picnic.skip_waiting()
   first_move = ["", "s\r", "p\t\r"][rng.below(3)]
@@ -1343,7 +1337,7 @@ test "a pass only gives the rival the turn, and yours then starts afresh" (
 
 test "a game in which you pass whenever you can still ends" (seed: u16, moves: Moves) {
   set_time_limit(120s)
-  var picnic = Picnic.on(each_position(seed, moves, scatter_span: 9).board, :sleepy)
+  var picnic = Picnic.at_random(seed, moves, scatter_span: 9)
   var seen = Set<Board>()
   while picnic.app.game.turn == :you {
     expect not seen.has(picnic.app.game.board)
@@ -1410,16 +1404,14 @@ test "the snips that a hint marks are enough for the cloth that it shows" (
   moves: Moves,
 ) {
   set_time_limit(120s)
-  var board = each_position(seed, moves, scatter_span: 12).board
-  if not board.has_room(:you) { return }
-  var picnic = Picnic.on(board, :sleepy)
-  picnic.app.leave_plans()
+  var picnic = Picnic.aiming_at_random(seed, moves, scatter_span: 12) else return
   before = copy picnic.app.game
   _ = picnic.press("h")
   shown = picnic.map()
   expect picnic.app.game == before and not picnic.app.can_undo()
-  for hole in shown.marked("8<") { board.snip(:you, hole) }
-  expect can_cover(board, shown.marked("░░"))
+  var snipped = copy before.board
+  for hole in shown.marked("8<") { snipped.snip(:you, hole) }
+  expect can_cover(snipped, shown.marked("░░"))
 }
 
 test "a hint is the plan that p and h show, or its unfolding if it has no snips" (
@@ -1427,10 +1419,7 @@ test "a hint is the plan that p and h show, or its unfolding if it has no snips"
   moves: Moves,
 ) {
   set_time_limit(120s)
-  board = each_position(seed, moves, scatter_span: 12).board
-  if not board.has_room(:you) { return }
-  var picnic = Picnic.on(board, :sleepy)
-  picnic.app.leave_plans()
+  var picnic = Picnic.aiming_at_random(seed, moves, scatter_span: 12) else return
   _ = picnic.press("\t+ph")
   by_plans = copy picnic.app.phase
   :planning(_, plan) = by_plans else panic("p shows a plan")
@@ -1497,10 +1486,9 @@ test "on every square of your cloth, the scissors show what you can unfold after
   moves: Moves,
 ) {
   set_time_limit(120s)
-  board = each_position(seed, moves, scatter_span: 9).board
-  if not board.has_room(:you) { return }
-  var picnic = Picnic.on(board, :sleepy), rng = random.new(seed)
-  picnic.app.leave_plans()
+  var picnic = Picnic.aiming_at_random(seed, moves, scatter_span: 9) else return
+  board = copy picnic.app.game.board
+  var rng = random.new(seed)
   _ = picnic.press("\t".repeat(rng.below(4)) + ["", "+", "++", "-"][rng.below(4)])
   (strip, aimed) = (picnic.aim(), picnic.map())
   landings = aimed.marked("░░").union(aimed.marked("><"))
