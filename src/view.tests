@@ -96,11 +96,8 @@ test "the preview shows the strip and its mirror image, and Enter makes it cloth
 test "an unfolding isn't named after a parish that only its gap lies over" {
   var picnic = Picnic.new(["a" + "~".repeat(24) + "a", "." + "~".repeat(24) + "."])
   screen = picnic.press("\r")
-  expect [0, 25].any(x => {
-    screen.contains(
-      "You unfolded 2 squares over {picnic.app.county.parish_at(Square { x, y: 1 })}."
-    )
-  })
+  parishes = [1, 26].map(column => picnic.app.county.parish_at(square_at(column, 2)))
+  expect parishes.any(parish => screen.contains("You unfolded 2 squares over {parish}."))
 }
 
 test "- and + change the depth, as far as there's cloth" {
@@ -216,7 +213,7 @@ test "after a hinted snip makes a corner, the turn starts on the strip that it f
   expect picnic.press("h") == screen
 }
 
-test "a hinted snip shows the strip that it's for, and Esc goes back to a whole edge" {
+test "a hinted plan may take part of an edge, and Esc goes back to the whole of it" {
   var picnic = Picnic.new(["a^", "a.", "a."])
   expect picnic.press("\x1bh").contains("1 snip, covers 2 squares.")
   expect picnic.corner(2, 3) == [`8</\`, "→→░░", "→→░░"]
@@ -825,10 +822,16 @@ fn Picnic.scores(self) -> (Int, Int) {
   (@app.game.board.score(:you), @app.game.board.score(:rival))
 }
 
-// The column and row of each pair of scissors, counted from 1, in reading order.
-fn Picnic.scissors(edit self) -> List<(Int, Int)> {
-  @map().marked("8<").map(square => (square.x + 1, square.y + 1))
+// These tests name a square as a player would, by its column and row, counted from 1.
+fn square_at(column: Int, row: Int) -> Square { Square { x: column - 1, y: row - 1 } }
+fn column_and_row(square: Square) -> (Int, Int) { (square.x + 1, square.y + 1) }
+
+fn Picnic.ground_at(self, column: Int, row: Int) -> Ground {
+  @app.game.board.at(square_at(column, row))
 }
+
+// Where each pair of scissors is drawn, in reading order.
+fn Picnic.scissors(edit self) -> List<(Int, Int)> { @map().marked("8<").map(column_and_row) }
 
 // The lines under the map and the two last moves.
 fn words(screen: Str) -> List<Text> {
@@ -968,8 +971,8 @@ test "a spoiled plan stops, and the turn starts on the best plan, however you co
   _ = picnic.press("ph\r")
   after = picnic.wait()
   expect picnic.scores() == (43, 62) and after.contains("Your rival unfolded 28 squares")
-  expect picnic.app.game.board.at(Square { x: 7, y: 6 }) == :molehill
-  expect picnic.app.game.board.at(Square { x: 5, y: 12 }).is_cloth_of(:you)
+  expect picnic.ground_at(8, 7) == :molehill
+  expect picnic.ground_at(6, 13).is_cloth_of(:you)
   expect words(after) == [
     "Plan 1 of 10, facing west, 2 deep: no snips, covers 12 squares.",
     "Gains 12 in 1 turn.",
@@ -1228,7 +1231,7 @@ test "a pass forgets the strip that a snip was for, and u remembers it" {
   var picnic = Picnic.on_turn(1)
   _ = picnic.press(down + "-s\r")
   before = picnic.wait()
-  expect picnic.app.game.board.at(Square { x: 2, y: 9 }) == :molehill
+  expect picnic.ground_at(3, 10) == :molehill
   expect picnic.scores() == (7, 14) and before.contains("facing south, 2 deep: covers 5 squares.")
   expect picnic.pass().contains("facing south, 3 deep: covers 7 squares.")
   expect picnic.scores() == (7, 26)
@@ -1278,7 +1281,7 @@ test "a pass saves two snips, the rival plays on to the end, and u takes all of 
   expect before.contains("Plan 1 of 1, facing south, 1 deep: 2 snips, covers 1 square.")
   _ = picnic.press("x")
   picnic.wait_for_move()
-  expect picnic.app.game.board.at(Square { x: 7, y: 8 }).is_cloth_of(:rival)
+  expect picnic.ground_at(8, 9).is_cloth_of(:rival)
   expect picnic.screen().contains("You can't unfold any more, even by snipping.")
   end = picnic.wait()
   expect end.contains("Your rival takes the county, by 193 to 183.")
@@ -1364,7 +1367,7 @@ test "a hint marks both of the snips that its unfolding needs, and Enter carries
   expect picnic.press("u") == start
 }
 
-test "a hint's arrows can't move its snip, so Enter gets the cloth that it shows" {
+test "a hinted plan doesn't hand you the scissors, and Enter gets the cloth that it shows" {
   var picnic = Picnic.on_turn(7, number: 10)
   expect picnic.scores() == (70, 40)
   expect not picnic.press("h" + down.repeat(3)).contains("the strip will be narrower")
@@ -1429,10 +1432,11 @@ test "a hint is the plan that p and h show, or its unfolding if it has no snips"
 
 const ruined = "After this snip, the strip can't be unfolded."
 
-// The squares between two corners, whose columns and rows are counted from 1.
+// The squares between two corners.
 fn block(from: (Int, Int), to: (Int, Int)) -> Set<Square> {
   Set.of(all_squares().filter(square => {
-    from.0 <= square.x + 1 <= to.0 and from.1 <= square.y + 1 <= to.1
+    (column, row) = column_and_row(square)
+    from.0 <= column <= to.0 and from.1 <= row <= to.1
   }))
 }
 
