@@ -11,7 +11,8 @@ import ./picture
 const screen_columns = 80
 const screen_rows = 24
 
-const beat = 70ms
+// The time from one `App.beat` to the next.
+pub const beat = 70ms
 
 const bold = Style { bold: true }
 const dim = Style { dim: true }

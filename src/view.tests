@@ -1,76 +1,13 @@
-// A Session runs the view with no terminal.
 import random
 import ./board { Board }
-import ./county { County }
-import ./drawn_map { DrawnMap }
 import ./game { Game }
 import ./geometry { Edge, Square, Strip }
 import ./model
 import ./positions { Moves, all_squares, cloth_of, each_position, squares_that_differ }
 import ./rival { Skill }
-import ./sketch { sketch }
-
-const up = "\x1b[A"
-const down = "\x1b[B"
-const right = "\x1b[C"
-const left = "\x1b[D"
-const back_tab = "\x1b[Z"
-
-type Picnic { app: App, session: ui.Session }
-
-fn Picnic.on(board: Board, skill: Skill = :keen, number: u16 = 1) -> Picnic {
-  county = County { ..County.new(number), board }
-  Picnic { app: App.new(county, skill), session: ui.Session.new((80, 24)) }
-}
-
-fn Picnic.new(rows: [Str]) -> Picnic { Picnic.on(sketch(rows)) }
-
-// A test that calls this runs once for each kind of position. The rival is sleepy, for speed.
-fn Picnic.at_random(seed: u16, moves: Moves, scatter_span: Int = 26) -> Picnic {
-  Picnic.on(each_position(seed, moves, scatter_span).board, :sleepy, seed)
-}
-
-// The same, but aiming even if the turn started on a plan. Returns none if you have no room.
-fn Picnic.aiming_at_random(seed: u16, moves: Moves, scatter_span: Int = 26) -> Picnic? {
-  var picnic = Picnic.at_random(seed, moves, scatter_span)
-  if not picnic.app.game.board.has_room(:you) { return none }
-  picnic.app.leave_plans()
-  picnic
-}
-
-fn Picnic.frame(edit self) -> tui.Frame {
-  edit app = @app
-  @session.render((edit provider) => with ui.View = edit provider { show(edit app) })
-}
-
-fn Picnic.screen(edit self) -> Text { @frame().text() }
-fn Picnic.map(edit self) -> DrawnMap { DrawnMap.read_from(@frame()) }
-
-fn Picnic.press(edit self, keys: Str) -> Text {
-  @session.send_keys(keys, uses_alt: false)
-  @screen()
-}
-
-// Lets time pass until the computer has stopped moving.
-fn Picnic.wait(edit self) -> Text {
-  while @app.phase is :watching(_, _, _) {
-    _ = @screen()
-    @session.advance(beat)
-  }
-
-  @screen()
-}
-
-// This is quicker than `wait`, since it draws nothing.
-fn Picnic.skip_waiting(edit self) {
-  while @app.phase is :watching(_, _, _) { @app.beat() }
-}
-
-// The top left of the map, inside the hedge.
-fn Picnic.corner(edit self, width: Size, height: Size) -> List<Text> {
-  @screen().lines()[2..2 + height].map(line => {
-    line.char_list()[2..2 + 2 * width].map(char => "{char}").join("")
-  })
+import ./view_tests/picnic {
+  Picnic, all_keys, back_tab, beside_box, column_and_row, down, left, question, right, some_keys,
+  spoiled, square_at, up, words,
 }
 
 test "the screen shows the map and the scores" {
@@ -293,30 +230,11 @@ test "? shows all of the rules, and the key that closes them doesn't move" {
   expect picnic.press(each("\x1b", "\r", "?")) == before
 }
 
-// All that's drawn to the left and right of the box that's on the screen.
-fn beside_box(screen: Str) -> Text {
-  lines = screen.lines()
-  top = lines.find_where(line => line.contains("╭")) else panic("there's no box in {screen}")
-  bottom = lines.find_last_where(line => line.contains("╯")) else panic("the box is cut off")
-  lid = lines[top].char_list()
-  (some(first), some(last)) = (lid.find('╭'), lid.find('╮')) else panic("the box is cut off")
-  var beside = ""
-  for line in lines[top..=bottom] {
-    for column, char in line.char_list() {
-      if char != ' ' and not first <= column <= last { beside.push_char(char) }
-    }
-  }
-
-  beside
-}
-
 test "nothing shows beside the rules, or the question" {
   var picnic = Picnic.on_turn(2)
   picnic.session.resize((each(80, 81, 82, 133), each(24, 25, 50)))
   expect beside_box(picnic.press(each("?", "q"))) == ""
 }
-
-const question = "Quit this game? Press y to quit, or n to play on."
 
 test "q quits at once before your first move, after undoing it, and after the end" {
   var picnic = Picnic.new(["a..."])
@@ -427,31 +345,6 @@ test "q asks if a small terminal hides the rules, and they come back after the q
   expect picnic.press("\x1b") == rules and not picnic.session.has_quit()
 }
 
-const some_keys: List<Text> = [
-  up,
-  down,
-  left,
-  right,
-  "\t",
-  back_tab,
-  "+",
-  "+",
-  "-",
-  "\r",
-  "\r",
-  "\r",
-  "s",
-  "\x1b",
-  "p",
-  "p",
-  "x",
-  "h",
-  "f",
-  "u",
-  "n",
-  "?",
-]
-
 test "whatever is pressed, the screen fits and Enter does what's previewed" (
   seed: u16,
   moves: Moves,
@@ -498,16 +391,6 @@ test "the game fits any terminal that's large enough, and waits in any other" (
       expect picnic.app == before
     }
   }
-}
-
-// The keys that play the game, and all of ASCII but Ctrl-C, which the event loop takes.
-fn all_keys() -> List<Text> {
-  var keys = copy some_keys
-  for code in 0..128 {
-    if code != 3 { keys.push_unique("{Char(u8(code))}") }
-  }
-
-  keys
 }
 
 test "no key but y, n and Esc does anything to the question" {
@@ -569,15 +452,6 @@ test "a game goes just the same if you keep asking to quit, and playing on" (
   }
 }
 
-fn Picnic.hold_scissors_over(edit self, hole: Square) {
-  if @app.phase is not :snipping(_, _) { _ = @press("s") }
-  :snipping(_, start) = @app.phase else panic("s picks up the scissors")
-  (dx, dy) = (hole.x - start.x, hole.y - start.y)
-  across = (if dx < 0 { left } else { right }).repeat(dx.abs())
-  along = (if dy < 0 { up } else { down }).repeat(dy.abs())
-  _ = @press(across + along)
-}
-
 test "a game in which you cut your blanket to rags ends, and the most cloth wins" (seed: u16) {
   set_time_limit(120s)
   var picnic = Picnic.on(County.new(seed).board, :sleepy, seed), rng = random.new(seed)
@@ -603,11 +477,6 @@ test "a game in which you cut your blanket to rags ends, and the most cloth wins
   expect screen.contains("The county is yours, by {yours} to {theirs}!") == (yours > theirs)
   expect screen.contains("rival takes the county, by {theirs} to {yours}.") == (yours < theirs)
   expect screen.contains("It's a draw, at {yours} each.") == (yours == theirs)
-}
-
-fn Picnic.aim(self) -> Strip {
-  :aiming(strip) = @app.phase else panic("it's your turn")
-  strip
 }
 
 // Presses a key until the aim comes round to an edge that it has been at, and returns those edges.
@@ -807,37 +676,6 @@ test "an unfolding is reported by its size, and a parish that it lands in" (
   }
 }
 
-// A county with the keen rival, after Enter on each of the earlier turns.
-fn Picnic.on_turn(turn: Int, number: u16 = 11) -> Picnic {
-  var picnic = Picnic.on(County.new(number).board, number: number)
-  for _ in 1..turn {
-    _ = picnic.press("\r")
-    picnic.skip_waiting()
-  }
-
-  picnic
-}
-
-fn Picnic.scores(self) -> (Int, Int) {
-  (@app.game.board.score(:you), @app.game.board.score(:rival))
-}
-
-// These tests name a square as a player would, by its column and row, counted from 1.
-fn square_at(column: Int, row: Int) -> Square { Square { x: column - 1, y: row - 1 } }
-fn column_and_row(square: Square) -> (Int, Int) { (square.x + 1, square.y + 1) }
-
-fn Picnic.ground_at(self, column: Int, row: Int) -> Ground {
-  @app.game.board.at(square_at(column, row))
-}
-
-// Where each pair of scissors is drawn, in reading order.
-fn Picnic.scissors(edit self) -> List<(Int, Int)> { @map().marked("8<").map(column_and_row) }
-
-// The lines under the map and the two last moves.
-fn words(screen: Str) -> List<Text> {
-  screen.lines()[21..].filter(line => not line.is_blank()).map(line => "{line.trim()}")
-}
-
 test "p shows the best plan, and doesn't get the game under way" {
   var picnic = Picnic.on_turn(1)
   expect picnic.screen().contains("p      plan with snips")
@@ -906,25 +744,6 @@ test "s and f do from a plan what they would have done from the aim" {
   expect planning.app == aiming.app
 }
 
-// Calls `pass_time` until one more move has been made.
-fn Picnic.until_next_move(edit self, pass_time: fn(edit Picnic)) {
-  before = copy @app.game
-  while @app.game == before {
-    expect @app.phase is :watching(_, _, _)
-    pass_time(edit self)
-  }
-}
-
-fn Picnic.wait_for_move(edit self) {
-  @until_next_move((edit picnic) => {
-    picnic.session.advance(beat)
-    _ = picnic.screen()
-  })
-}
-
-// This is quicker than `wait_for_move`, since it draws nothing.
-fn Picnic.skip_to_move(edit self) { @until_next_move((edit picnic) => picnic.app.beat()) }
-
 test "Enter or Space plays the whole plan, and one u takes it back" {
   var picnic = Picnic.on_turn(3)
   _ = picnic.press("p" + right + each("\r", " "))
@@ -962,8 +781,6 @@ test "a first plan doesn't get the game under way until it has moved" {
   _ = picnic.press("p\rq")
   expect picnic.session.has_quit()
 }
-
-const spoiled = "Your rival spoiled your plan."
 
 test "a spoiled plan stops, and the turn starts on the best plan, however you come back to it" {
   var picnic = Picnic.on_turn(4)
@@ -1100,14 +917,6 @@ test "Enter alone plays a whole game" {
     == ["Plan 1 of 1, facing south, 1 deep: 2 snips, covers 1 square.", "Loses 1 in 3 turns."]
   _ = picnic.press("\r")
   expect picnic.wait().contains("Your rival takes the county, by 237 to 143.")
-}
-
-// Opens the plans, and presses some of the keys that look through them.
-fn Picnic.browse_plans(edit self, edit rng: random.Rng) -> Text {
-  keys = [up, down, left, right, "\t", back_tab, "+", "++", "-", "h"]
-  if @app.phase is :aiming(_) { _ = @press("p") }
-  for _ in 0..rng.below(6) { _ = @press(keys[rng.below(keys.size)]) }
-  @screen()
 }
 
 test "there's always a plan to look at, it's drawn as the model has it, and nothing changes" (
