@@ -96,6 +96,24 @@ test "--rival chooses the rival, who answers a move" {
   expect last_screen(Stdout.out).contains("Your rival unfolded")
 }
 
+test "n keeps the rival that --rival chose" {
+  run_as_written()
+  Env.arguments = ["--county", "11", "--rival", "cunning"]
+  Stdin.after(1s, "n")
+  Stdin.after(2s, "q")
+  expect main() == 0
+  screen = last_screen(Stdout.out)
+  expect screen.contains("cunning rival") and not screen.contains("county 11,")
+  expect screen.contains("You      8") and screen.contains("Rival    8")
+}
+
+test "an unknown rival is refused, and the error names those that there are" {
+  Env.arguments = ["--rival", "fierce"]
+  expect main() == 2 and Stdout.out.is_empty()
+  errors = Log.lines.join("\n")
+  expect ["sleepy", "keen", "cunning"].all(name => errors.contains(name))
+}
+
 test "a county's number can't be negative or a word" {
   Env.arguments = ["--county", each("-1", "kent")]
   expect main() == 2

@@ -4,7 +4,7 @@ import ../commentary
 import ../geometry { Edge }
 import ../model
 import ../positions { Moves, all_squares, squares_that_differ }
-import ./picnic { Picnic, back_tab, down, left, right, square_at, up }
+import ./picnic { Picnic, back_tab, column_and_row, down, left, right, square_at, up }
 
 // Presses a key until the aim comes round to an edge that it has been at, and returns those edges.
 fn Picnic.tour(edit self, key: Str, visit: fn(edit Picnic)) -> Set<Edge> {
@@ -66,6 +66,15 @@ test "- and + change the depth, as far as there's cloth" {
   expect picnic.press("+").contains("2 deep") and picnic.press("+==").contains("3 deep")
 }
 
+test "_, = and Space do as -, + and Enter do" {
+  var picnic = Picnic.on_turn(1)
+  expect picnic.press("_").contains("Edge 1 of 1 facing south, 2 deep: covers 6 squares.")
+  _ = picnic.press("= ")
+  after = picnic.wait()
+  expect picnic.scores() == (16, 14) and after.contains("You unfolded 8 squares over Upper Scone.")
+  expect after.contains("Your rival unfolded 6 squares over Nether Crumpet.")
+}
+
 test "an arrow steps through the edges that face its way, and Tab through them all" {
   var picnic = Picnic.new(["~aa..", ".a~~~", "~a~~~", "~aa.."])
   expect picnic.screen().contains("Edge 1 of 3 facing east, 2 deep: covers 2 squares")
@@ -84,6 +93,15 @@ test "a refused unfolding says why, shows where, and doesn't use the turn" {
   before = copy picnic.app.game
   expect picnic.press("+\r").contains("2 deep: refused, as it hits {name}.")
   expect picnic.corner(4, 2) == ["::→→░░░░", "!!→→░░><"] and picnic.app.game == before
+}
+
+test "your own cloth refuses an unfolding too" {
+  var picnic = Picnic.on_turn(8, number: 5)
+  expect picnic.scores() == (120, 76)
+  before = (picnic.press("\t+"), copy picnic.app)
+  expect before.0.contains("Edge 1 of 2 facing east, 2 deep: refused, as it hits your own cloth.")
+  expect picnic.map().marked("><").map(column_and_row) == [(14, 1), (14, 2)]
+  expect (picnic.press("\r"), picnic.app) == before
 }
 
 test "the reason for a refusal fits on the screen, however many edges there are" {

@@ -26,6 +26,17 @@ test "the scissors stay on the map, cut only your cloth, and can be put down" {
   expect picnic.app.game == before.game and picnic.app.phase == before.phase
 }
 
+test "s puts the scissors down again, and Space snips, unless it's closing the rules" {
+  var picnic = Picnic.on_turn(3)
+  before = picnic.screen()
+  expect picnic.scores() == (28, 26) and picnic.press("ss") == before
+  expect picnic.press("s?").contains("How to play")
+  expect not picnic.press(" ").contains("How to play")
+  expect picnic.scissors() == [(5, 12)] and picnic.scores() == (28, 26)
+  expect picnic.press(" ").contains("You snipped a hole in Upper Scone.")
+  expect picnic.scores() == (27, 26)
+}
+
 test "the scissors start on the snag, and the next turn comes back to the same strip" {
   var picnic = Picnic.new(["aaa...", "aaa.^.", "aaa...", "~~~~~~", "R."])
   expect picnic.press("++s").contains("the hole will be repeated at []")

@@ -5,6 +5,10 @@ import ../positions { Moves }
 import ../view { beat }
 import ./picnic { Picnic, beside_box, some_keys }
 
+fn without_trailing_space(screen: Str) -> Text {
+  screen.lines().map(line => "{line.trim_end()}").join("\n").trim_end()
+}
+
 test "the screen shows the map and the scores" {
   var picnic = Picnic.new(["ab^.", "Ro~."])
   expect picnic.corner(4, 2) == [`████/\  `, "▒▒()≈≈  "]
@@ -40,6 +44,13 @@ test "nothing shows beside the rules, or the question" {
   var picnic = Picnic.on_turn(2)
   picnic.session.resize((each(80, 81, 82, 133), each(24, 25, 50)))
   expect beside_box(picnic.press(each("?", "q"))) == ""
+}
+
+test "a larger terminal has the same screen in its middle" {
+  var picnic = Picnic.on_turn(1)
+  moved = picnic.screen().lines().map(line => " ".repeat(10) + line).join("\n")
+  picnic.session.resize((100, 30))
+  expect without_trailing_space(picnic.screen()) == "\n".repeat(3) + without_trailing_space(moved)
 }
 
 test "a terminal that's too small is told so" {

@@ -64,6 +64,14 @@ test "the rival shows its move, ignores keys meanwhile, and plays on once you're
   expect picnic.wait().contains("Your rival takes the county, by 4 to 2.")
 }
 
+test "the rival's snip is shown with the scissors, and then reported" {
+  var picnic = Picnic.on_turn(6)
+  expect picnic.press("\r").contains("Your rival reaches for the scissors...")
+  expect picnic.scores() == (76, 90) and picnic.scissors() == [(10, 6)]
+  expect picnic.wait().contains("Your rival snipped a hole in Great Napping.")
+  expect picnic.scores() == (76, 89)
+}
+
 test "the rival makes the move that it has shown" (seed: u16, moves: Moves) {
   set_time_limit(120s)
   var picnic = Picnic.at_random(seed, moves)
@@ -95,6 +103,24 @@ test "u takes back your move and the rival's reply, even after the end" {
   second_screen = picnic.wait()
   expect picnic.press("\r").contains("The county is yours")
   expect picnic.press("u") == second_screen and picnic.press("u") == first_screen
+}
+
+test "u puts the scissors away, and takes back your last move" {
+  var picnic = Picnic.on_turn(3), earlier = Picnic.on_turn(2)
+  expect picnic.press("su") == earlier.screen()
+  expect picnic.scissors().is_empty() and picnic.scores() == (16, 14)
+}
+
+test "u takes back a move that the computer made for you, and stops it from playing your side" {
+  var picnic = Picnic.on_turn(1)
+  start = picnic.screen()
+  expect picnic.press("f").contains("Esc    take over")
+  picnic.wait_for_move()
+  expect picnic.scores() == (14, 8) and picnic.press("u") == start
+  for _ in 0..30 {
+    picnic.session.advance(1s)
+    expect picnic.screen() == start
+  }
 }
 
 test "undo, or taking over from the computer, comes back to the strip that you snipped for" {
