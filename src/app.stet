@@ -9,6 +9,8 @@ import ./planner
 import ./plans { Plan }
 import ./rival { Skill }
 
+part app/specs, proofs/app
+
 pub type Phase =
   // The user is looking at what this strip would do.
   | aiming(Strip)
@@ -64,34 +66,6 @@ pub type App {
   claim can_go_on(@running, @game.board) and keeps_to(@running, @phase, @game)
   claim if @running?.has_moved == true { @past.size > 0 }
 
-// The user only ever aims at, or snips for, a strip that's on offer, and the computer only shows a
-// legal move.
-spec fn suits(phase: Phase, position: Game) -> Bool {
-  match phase {
-    :aiming(strip) => position.turn == :you and aim.can_aim_at(position.board, :you, strip)
-    :snipping(strip, hole) =>
-      position.turn == :you and aim.can_aim_at(position.board, :you, strip) and hole.is_on_map()
-    :planning(strip, plan) => position.turn == :you
-      and aim.can_aim_at(position.board, :you, strip)
-      and plan.is_sound(position.board, :you)
-    :watching(player, move, beats) =>
-      position.turn == player and is_legal(position.board, player, move) and beats >= 0
-    :over => position.turn is none
-  }
-}
-
-// A plan only runs for as long as it can be finished as it was shown.
-spec fn can_go_on(running: Running?, board: Board) -> Bool {
-  plan = running else return true
-  plan.rest.is_sound(board, :you)
-}
-
-// While a plan runs, each of the user's turns shows its next move.
-spec fn keeps_to(running: Running?, phase: Phase, position: Game) -> Bool {
-  (some(plan), some(:you)) = (running, position.turn) else return true
-  phase is :watching(:you, move, _) and move == plan.rest.first_move()
-}
-
 pub fn App.new(take county: County, skill: Skill) -> App {
   claim never panics
   claim if result.game.board.has_room(:you) { result.game.turn == :you }
@@ -121,12 +95,6 @@ fn computer_plan(board: Board, player: Player, rival_skill: Skill) -> Plan {
   plan = rival.choose_plan(board, player, skill) else panic("a player with room has a plan")
   proof plans.a_plan_starts_legally(board, player, plan)
   plan
-}
-
-// If the user is choosing a move, and the strip that they snipped for is on offer, they aim at it.
-spec fn comes_back_to(phase: Phase, board: Board, intended: Intent) -> Bool {
-  (:aiming(_) | :planning(_, _), :strip(wanted)) = (phase, intended) else return true
-  phase == :aiming(wanted) or not aim.can_aim_at(board, :you, wanted)
 }
 
 fn best_plan(board: Board) -> Plan {
@@ -172,40 +140,6 @@ fn opening_phase(
     }
     some(:you) if not is_on_autopilot => choosing_phase(game.board, intended)
     some(player) => :watching(player, computer_plan(game.board, player, skill).first_move(), 0)
-  }
-}
-
-// Whether the user has made the plan's next move. Each snip costs 1 and is crossed off, and then
-// the unfolding covers just the squares that were shown. So the gain and the turns are as stated.
-spec fn is_one_move_on(after: App, before: Board, plan: Plan) -> Bool {
-  board = after.game.board
-  gain = board.score(:you) - before.score(:you)
-  if plan.snips.first() is some(hole) {
-    Running { rest, has_moved } = after.running else return false
-    is_moved(board, before, :you, :snip(hole))
-      and gain == -1
-      and has_moved
-      and rest.snips == plan.snips[1..]
-      and rest.strip == plan.strip
-      and rest.covered == plan.covered
-      and after.intended == :strip(plan.strip)
-  } else {
-    gain == plan.covered.size and after.running is none and every square: Square {
-      if plan.covered.has(square) {
-        board.at(square).is_cloth_of(:you)
-      } else {
-        board.at(square) == before.at(square)
-      }
-    }
-  }
-}
-
-// Whether the plan has stopped if one of its squares is taken, and is otherwise just as it was.
-spec fn stops_only_if_spoiled(after: App, plan: Running) -> Bool {
-  if every square in plan.rest.covered { after.game.board.at(square) == :meadow } {
-    after.running == plan
-  } else {
-    after.running is none and after.intended == :spoiled_plan
   }
 }
 
@@ -322,27 +256,6 @@ pub fn App.deepen(edit self, steps: Steps) {
   if strips.get(index + steps) is some(next) { @phase = :aiming(next) }
 }
 
-// Whether `after` is `before` with a mirror image of the player's cloth in the strip.
-spec fn is_unfolded(after: Board, before: Board, player: Player, strip: Strip) -> Bool {
-  every square: Square {
-    if square.is_on_map() {
-      source = strip.edge.reflect(square)
-      after.at(square)
-        == before.at(if before.lifts(player, strip, source) { source } else { square })
-    }
-  }
-}
-
-// Whether `after` is `before` with this move made, and no other.
-spec fn is_moved(after: Board, before: Board, player: Player, move: Move) -> Bool {
-  match move {
-    :unfold(strip) => is_unfolded(after, before, player, strip)
-    :snip(hole) => every square: Square {
-      after.at(square) == if square == hole { :molehill } else { before.at(square) }
-    }
-  }
-}
-
 pub fn App.unfold(edit self) {
   claim never panics
 
@@ -454,14 +367,6 @@ pub fn App.hint(edit self) {
   @phase = match plan.first_move() {
     :unfold(strip) => :aiming(strip)
     :snip(_) => :planning(aimed, planner.in_playing_order(plan))
-  }
-}
-
-// Whether nothing has changed but which plan is on show, not even the aim to go back to.
-spec fn App.has_only_looked(self, before: App) -> Bool {
-  identical(self, App { ..before, phase: @phase }) and match before.phase {
-    :planning(strip, _) => @phase is :planning(kept, _) and kept == strip
-    else => @phase == before.phase
   }
 }
 
@@ -583,27 +488,6 @@ pub fn App.undo(edit self) {
   @phase = opening_phase(@game, @skill, @is_on_autopilot, @intended, @running)
 }
 
-// Undoing a pass brings back all that it changed, however far the rival has got with their reply.
-// Nothing calls this. It's here for its claim, which can't make calls that edit an App itself.
-pub fn undo_takes_back_a_pass(before: App, beats: Size) -> Bool {
-  proved require before.can_pass()
-  claim result
-
-  var app = copy before
-  app.pass()
-  for _ in 0..beats {
-    invariant app.running is none and app.past == before.past + [before.snapshot()]
-
-    if app.game.turn == :rival { app.beat() }
-  }
-
-  app.undo()
-  app.game == before.game
-    and app.last_deeds == before.last_deeds
-    and app.intended == before.intended
-    and app.past == before.past
-}
-
 // A stray key mustn't throw away a game that's under way.
 pub fn App.is_under_way(self) -> Bool {
   claim result == (@past.size > 0 and (@game.board.has_room(:you) or @game.board.has_room(:rival)))
@@ -612,11 +496,6 @@ pub fn App.is_under_way(self) -> Bool {
 }
 
 pub fn App.can_change_county(self) -> Bool { not @is_under_way() }
-
-// Whether the two differ in nothing but whether the user is being asked about quitting.
-pub spec fn App.is_same_but_for_question(self, other: App) -> Bool {
-  identical(self, App { ..other, is_confirming_quit: @is_confirming_quit })
-}
 
 // Moves the computer's turn along, or a plan's. An unfolding opens by a row at each beat.
 pub fn App.beat(edit self) {
