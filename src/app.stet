@@ -9,7 +9,7 @@ import ./planner
 import ./plans { Plan }
 import ./rival { Skill }
 
-part app/specs, proofs/app
+part app/turns, app/browsing, app/specs, proofs/app
 
 pub type Phase =
   // The user is looking at what this strip would do.
@@ -24,9 +24,6 @@ pub type Phase =
 
 // A player's last move.
 pub type Deed = unfolded(squares: Int, parish: Text) | snipped(parish: Text) | passed
-
-// One place on or back in a list.
-pub type Steps = Int where -1 <= it <= 1
 
 // What the user's last move leaves for their next turn.
 pub type Intent =
@@ -73,74 +70,6 @@ pub fn App.new(take county: County, skill: Skill) -> App {
   game = Game.new(county.board)
   phase = opening_phase(game, skill, is_on_autopilot: false, intended: :nothing, running: none)
   App { county, skill, game, phase }
-}
-
-pub fn App.choices(self) -> List<Strip> { aim.choices(@game.board, :you) }
-pub fn App.plan_choices(self) -> List<Plan> { planner.choices(@game.board) }
-
-// The largest unfolding, or the first edge if none fits.
-fn opening_aim(board: Board) -> Strip {
-  proved require board.has_room(:you)
-  claim aim.can_aim_at(board, :you, result)
-
-  aim.choices(board, :you).first() else panic("a player with room has an edge")
-}
-
-// What the computer would do. It plays the user's side keenly, whatever the rival's skill.
-fn computer_plan(board: Board, player: Player, rival_skill: Skill) -> Plan {
-  proved require board.has_room(player)
-  claim result.is_sound(board, player) and is_legal(board, player, result.first_move())
-
-  skill: Skill = if player is :rival { rival_skill } else { :keen }
-  plan = rival.choose_plan(board, player, skill) else panic("a player with room has a plan")
-  proof plans.a_plan_starts_legally(board, player, plan)
-  plan
-}
-
-fn best_plan(board: Board) -> Plan {
-  proved require board.has_room(:you)
-  claim result.is_sound(board, :you)
-
-  planner.choices(board).first() else panic("a player with room has a plan")
-}
-
-// How a turn starts when the user has a move to choose.
-fn choosing_phase(board: Board, intended: Intent) -> Phase {
-  proved require board.has_room(:you)
-
-  if intended is :strip(wanted) and aim.nearest(board, :you, wanted) is some(near) {
-    return :aiming(near)
-  }
-
-  largest = opening_aim(board)
-  is_stuck = board.refusal(:you, largest) is not none
-  if is_stuck or intended is :spoiled_plan {
-    :planning(largest, best_plan(board))
-  } else {
-    :aiming(largest)
-  }
-}
-
-fn opening_phase(
-  game: Game,
-  skill: Skill,
-  is_on_autopilot: Bool,
-  intended: Intent,
-  running: Running?,
-) -> Phase {
-  proved require can_go_on(running, game.board)
-  claim suits(result, game) and comes_back_to(result, game.board, intended)
-  claim keeps_to(running, result, game)
-
-  match game.turn {
-    none => :over
-    some(:you) if running is some(plan) => {
-      proof plans.a_plan_starts_legally(game.board, :you, plan.rest)
-      :watching(:you, plan.rest.first_move(), 0)
-    }
-    some(:you) if not is_on_autopilot => choosing_phase(game.board, intended)
-    some(player) => :watching(player, computer_plan(game.board, player, skill).first_move(), 0)
-  }
 }
 
 fn App.snapshot(self) -> Snapshot {
@@ -213,49 +142,6 @@ fn App.play(edit self, player: Player, move: Move) {
   @phase = opening_phase(@game, @skill, @is_on_autopilot, @intended, @running)
 }
 
-// The place in a list that's `steps` on from the present one, or the first if there's no present
-// one.
-fn next_place(present: Size?, steps: Steps, size: Size) -> Size {
-  proved require size > 0
-
-  (present.map(index => index + steps) else 0).floor_mod(size)
-}
-
-fn App.cycle(edit self, choices: [Strip], steps: Steps) {
-  proved require every choice in choices { aim.can_aim_at(@game.board, :you, choice) }
-
-  :aiming(strip) = @phase else return
-  if choices.is_empty() { return }
-  present = choices.find_where(choice => choice.edge == strip.edge)
-  @phase = :aiming(choices[next_place(present, steps, choices.size)])
-}
-
-pub fn App.step_through_edges(edit self, steps: Steps) {
-  claim never panics
-  claim @game == old @game
-
-  @cycle(@choices(), steps)
-}
-
-// Aims at the next edge that faces this way, if there is one.
-pub fn App.face(edit self, direction: Direction) {
-  claim never panics
-  claim @game == old @game
-
-  @cycle(@choices().filter(choice => choice.edge.facing == direction), 1)
-}
-
-// Makes the strip deeper, or thinner if `steps` is negative, as far as there's cloth.
-pub fn App.deepen(edit self, steps: Steps) {
-  claim never panics
-  claim @game == old @game
-
-  :aiming(strip) = @phase else return
-  strips = aim.strips_behind(@game.board, :you, strip.edge)
-  index = strips.find(strip) else panic("the aim is always one of its edge's strips")
-  if strips.get(index + steps) is some(next) { @phase = :aiming(next) }
-}
-
 pub fn App.unfold(edit self) {
   claim never panics
 
@@ -274,32 +160,6 @@ pub fn App.unfold(edit self) {
   @play(:you, :unfold(strip)) catch refusal {
     if refusal is not :blocked { panic("the aim is always at an edge") }
   }
-}
-
-// The scissors start on the first square that's in the strip's way, or else in its middle.
-pub fn App.pick_up_scissors(edit self) {
-  claim never panics
-  claim @game == old @game
-
-  :aiming(strip) = @phase else return
-  aim.Preview { clear, snags } = aim.preview(@game.board, :you, strip)
-  @phase = :snipping(strip, snags.first() else clear[clear.size / 2])
-}
-
-pub fn App.put_down_scissors(edit self) {
-  claim never panics
-  claim @game == old @game
-  claim if old @phase is :snipping(strip, _) { @phase == :aiming(strip) }
-
-  if @phase is :snipping(strip, _) { @phase = :aiming(strip) }
-}
-
-pub fn App.move_scissors(edit self, direction: Direction) {
-  claim never panics
-  claim @game == old @game
-
-  :snipping(strip, square) = @phase else return
-  if square.step(direction).is_on_map() { @phase = :snipping(strip, square.step(direction)) }
 }
 
 pub fn App.snip(edit self) {
@@ -348,90 +208,6 @@ pub fn App.pass(edit self) {
   @phase = opening_phase(@game, @skill, @is_on_autopilot, @intended, @running)
 }
 
-// Aims at the unfolding that the computer would make, or shows its whole plan if it would snip.
-pub fn App.hint(edit self) {
-  claim never panics
-  claim identical(self, App { ..old self, phase: @phase })
-
-  // Either the unfolding needs no snip, or it's shown as a plan, which lists all that it needs.
-  claim if old @phase is :aiming(aimed) {
-    match @phase {
-      :aiming(strip) => @game.board.refusal(:you, strip) is none
-      :planning(kept, _) => kept == aimed
-      else => false
-    }
-  }
-
-  :aiming(aimed) = @phase else return
-  plan = computer_plan(@game.board, :you, @skill)
-  @phase = match plan.first_move() {
-    :unfold(strip) => :aiming(strip)
-    :snip(_) => :planning(aimed, planner.in_playing_order(plan))
-  }
-}
-
-pub fn App.show_plans(edit self) {
-  claim never panics
-  claim identical(self, App { ..old self, phase: @phase })
-  claim if old @phase is :aiming(strip) { @phase is :planning(kept, _) and kept == strip }
-
-  if @phase is :aiming(strip) { @phase = :planning(strip, best_plan(@game.board)) }
-}
-
-pub fn App.leave_plans(edit self) {
-  claim never panics
-  claim identical(self, App { ..old self, phase: @phase })
-  claim if old @phase is :planning(strip, _) { @phase == :aiming(strip) }
-
-  if @phase is :planning(strip, _) { @phase = :aiming(strip) }
-}
-
-fn App.cycle_plans(edit self, choices: [Plan], steps: Steps) {
-  proved require every choice in choices { choice.is_sound(@game.board, :you) }
-
-  :planning(strip, plan) = @phase else return
-  if choices.is_empty() { return }
-  present = choices.find_where(choice => choice.strip.edge == plan.strip.edge)
-  @phase = :planning(strip, choices[next_place(present, steps, choices.size)])
-}
-
-pub fn App.step_through_plans(edit self, steps: Steps) {
-  claim never panics
-  claim @has_only_looked(old self)
-
-  @cycle_plans(@plan_choices(), steps)
-}
-
-// Shows the next plan that faces this way, if there is one.
-pub fn App.face_plan(edit self, direction: Direction) {
-  claim never panics
-  claim @has_only_looked(old self)
-
-  @cycle_plans(@plan_choices().filter(choice => choice.strip.edge.facing == direction), 1)
-}
-
-// Shows the same stretch at the next depth on offer, or the one before if `steps` is negative.
-pub fn App.deepen_plan(edit self, steps: Steps) {
-  claim never panics
-  claim @has_only_looked(old self)
-
-  :planning(strip, plan) = @phase else return
-  ahead = planner.depths(@game.board, plan.strip.edge)
-    .filter(other => steps * other.strip.depth > steps * plan.strip.depth)
-  if ahead.min_by(other => steps * other.strip.depth) is some(next) {
-    @phase = :planning(strip, next)
-  }
-}
-
-// Shows the whole plan that the computer would choose.
-pub fn App.hint_plan(edit self) {
-  claim never panics
-  claim @has_only_looked(old self)
-
-  :planning(strip, _) = @phase else return
-  @phase = :planning(strip, planner.in_playing_order(computer_plan(@game.board, :you, @skill)))
-}
-
 // Starts to carry out the plan that's on show. Its moves are made by `beat`.
 pub fn App.start_plan(edit self) {
   claim never panics
@@ -452,16 +228,6 @@ pub fn App.stop_plan(edit self) {
   if @running is none { return }
   @running = none
   if @game.turn == :you { @phase = choosing_phase(@game.board, @intended) }
-}
-
-pub fn App.set_autopilot(edit self, is_on: Bool) {
-  claim never panics
-  claim @game == old @game
-
-  @is_on_autopilot = is_on
-  if @game.turn == :you {
-    @phase = opening_phase(@game, @skill, is_on, @intended, @running)
-  }
 }
 
 pub fn App.can_undo(self) -> Bool { not @past.is_empty() or @running is not none }
