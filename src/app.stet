@@ -36,7 +36,7 @@ pub type Intent =
 // A plan that's being carried out. `rest` is what it still has to do.
 pub data Running { rest: Plan, has_moved: Bool }
 
-// How things stood before one of the user's moves, or before the first move of a plan.
+// How things stand as a turn starts. It's all that undo has to bring back.
 data Snapshot { game: Game, last_deeds: Map<Player, Deed>, intended: Intent }
 
 pub type App {
@@ -51,6 +51,7 @@ pub type App {
   pub is_confirming_quit: Bool = false,
   pub readonly running: Running? = none,
   pub readonly intended: Intent = :nothing,
+  // One from before each of the user's moves, where a whole plan counts as one move.
   past: List<Snapshot> = [],
 }
   claim suits(@phase, @game)
@@ -62,7 +63,7 @@ pub fn App.new(take county: County, skill: Skill) -> App {
   claim if result.game.board.has_room(:you) { result.game.turn == :you }
 
   game = Game.new(county.board)
-  phase = opening_phase(game, skill, is_on_autopilot: false, intended: :nothing, running: none)
+  phase = starting_phase(game, skill, is_on_autopilot: false, intended: :nothing, running: none)
   App { county, skill, game, phase }
 }
 

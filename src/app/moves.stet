@@ -60,11 +60,9 @@ pub fn App.pass(edit self) {
   claim identical(self, old self) or @game.most_turns_left() < (old @game).most_turns_left()
 
   if not @can_pass() { return }
-  @past.push(@snapshot())
-  @game.pass()
-  @last_deeds[:you] = :passed
-  @intended = :nothing
-  @phase = opening_phase(@game, @skill, @is_on_autopilot, @intended, @running)
+  var next = Snapshot { ..@snapshot(), intended: :nothing }
+  next.game.pass()
+  @end_turn(:you, :passed, next, running: none)
 }
 
 fn App.play(edit self, player: Player, move: Move) {
@@ -93,42 +91,49 @@ fn App.play(edit self, player: Player, move: Move) {
     }
   }
 
-  before = @snapshot()
-  score_before = @game.board.score(player)
-  @game.play(move)
-  match (player, copy @running) {
-    (:you, none) => {
-      @past.push(before)
-      @intended = if @phase is :snipping(strip, _) { :strip(strip) } else { :nothing }
-    }
-    (:you, some(plan)) => {
-      if not plan.has_moved { @past.push(before) }
-      @intended = if move is :snip(_) { :strip(plan.rest.strip) } else { :nothing }
-      @running = plan.rest.after_first_move().map(rest => Running { rest, has_moved: true })
-      if @running is some(next) {
-        proof plans.a_snip_leaves_the_rest_sound(
-          before.game.board, @game.board, :you, plan.rest, next.rest,
-        )
-      } else {
-        proof plans.the_unfolding_covers_as_planned(before.game.board, :you, plan.rest)
-      }
-    }
-    (:rival, some(plan)) if plan.rest.is_spoiled(@game.board) => {
-      (@intended, @running) = (:spoiled_plan, none)
-    }
-    (:rival, some(plan)) => {
-      proof plans.an_unspoiled_plan_stays_sound(before.game.board, @game.board, :you, plan.rest)
-    }
-    (:rival, none) => {}
-  }
+  var next = @snapshot()
+  next.game.play(move)
+  proof a_running_plan_keeps_up(self, player, move, next.game.board)
+  running = @running_after(player, next.game.board)
+  next.intended = @intent_after(player, move, running)
+  @end_turn(player, @deed_of(player, move, next.game.board), next, running)
+}
 
-  @last_deeds[player] = match move {
+// What a move leaves for the user's next turn. `running` is what it has left of their plan.
+fn App.intent_after(self, player: Player, move: Move, running: Running?) -> Intent {
+  match (player, @running) {
+    (:you, none) => if @phase is :snipping(strip, _) { :strip(strip) } else { :nothing }
+    (:you, some(plan)) => if move is :snip(_) { :strip(plan.rest.strip) } else { :nothing }
+    (:rival, some(_)) if running is none => :spoiled_plan
+    (:rival, _) => @intended
+  }
+}
+
+// How to report a move that leads to `board`.
+fn App.deed_of(self, player: Player, move: Move, board: Board) -> Deed {
+  proved require is_legal(@game.board, player, move)
+
+  match move {
     :unfold(strip) => {
-      middle = aim.middle_of_new_cloth(before.game.board, player, strip)
-      :unfolded(@game.board.score(player) - score_before, @county.parish_at(middle))
+      middle = aim.middle_of_new_cloth(@game.board, player, strip)
+      :unfolded(board.score(player) - @game.board.score(player), @county.parish_at(middle))
     }
     :snip(hole) => :snipped(@county.parish_at(hole))
   }
+}
 
-  @phase = opening_phase(@game, @skill, @is_on_autopilot, @intended, @running)
+// Every move ends here, and so does a pass.
+fn App.end_turn(
+  edit self,
+  player: Player,
+  take deed: Deed,
+  take next: Snapshot,
+  take running: Running?,
+) {
+  proved require can_go_on(running, next.game.board)
+  proved require player is :you or running is none or running == @running
+
+  if player is :you { @save_for_undo() }
+  next.last_deeds[player] = deed
+  @start_turn(next, running)
 }

@@ -8,8 +8,16 @@ pub fn App.start_plan(edit self) {
   claim if old @phase is :planning(_, plan) { @running == Running { rest: plan, has_moved: false } }
 
   :planning(_, plan) = @phase else return
-  @running = Running { rest: plan, has_moved: false }
-  @phase = opening_phase(@game, @skill, @is_on_autopilot, @intended, @running)
+  @start_turn(@snapshot(), Running { rest: plan, has_moved: false })
+}
+
+// What's left of the running plan, once the player has made a move that leads to `board`.
+fn App.running_after(self, player: Player, board: Board) -> Running? {
+  plan = try @running
+  match player {
+    :you => Running { rest: try plan.rest.after_first_move(), has_moved: true }
+    :rival => if plan.rest.is_spoiled(board) { none } else { plan }
+  }
 }
 
 // The plan's next move isn't made, even if it's already on show.

@@ -1,7 +1,18 @@
 // How a turn starts.
 part of app
 
-fn opening_phase(
+// Takes the game to `state`, and starts whichever turn is due there. App's claims tie the game, the
+// plan and the phase to each other, so all three change in this one call.
+fn App.start_turn(edit self, take state: Snapshot, take running: Running?) {
+  proved require can_go_on(running, state.game.board)
+  proved require if running?.has_moved == true { @past.size > 0 }
+
+  Snapshot { game, last_deeds, intended } = take state
+  (@game, @last_deeds, @intended, @running) = (game, last_deeds, intended, running)
+  @phase = starting_phase(@game, @skill, @is_on_autopilot, @intended, @running)
+}
+
+fn starting_phase(
   game: Game,
   skill: Skill,
   is_on_autopilot: Bool,
@@ -31,7 +42,7 @@ fn choosing_phase(board: Board, intended: Intent) -> Phase {
     return :aiming(near)
   }
 
-  largest = opening_aim(board)
+  largest = largest_aim(board)
   is_stuck = board.refusal(:you, largest) is not none
   if is_stuck or intended is :spoiled_plan {
     :planning(largest, best_plan(board))
@@ -41,7 +52,7 @@ fn choosing_phase(board: Board, intended: Intent) -> Phase {
 }
 
 // The largest unfolding, or the first edge if none fits.
-fn opening_aim(board: Board) -> Strip {
+fn largest_aim(board: Board) -> Strip {
   proved require board.has_room(:you)
   claim aim.can_aim_at(board, :you, result)
 
@@ -71,7 +82,5 @@ pub fn App.set_autopilot(edit self, is_on: Bool) {
   claim @game == old @game
 
   @is_on_autopilot = is_on
-  if @game.turn == :you {
-    @phase = opening_phase(@game, @skill, is_on, @intended, @running)
-  }
+  if @game.turn == :you { @start_turn(@snapshot(), @running) }
 }

@@ -5,13 +5,20 @@ fn App.snapshot(self) -> Snapshot {
   Snapshot { game: @game, last_deeds: @last_deeds, intended: @intended }
 }
 
+// A whole plan is undone at once, so only its first move is saved.
+fn App.save_for_undo(edit self) {
+  if @running is some(plan) and plan.has_moved { return }
+  @past.push(@snapshot())
+}
+
 pub fn App.can_undo(self) -> Bool { not @past.is_empty() or @running is not none }
 
 // Takes back the user's last move or their whole plan, and whatever the rival has done since.
 pub fn App.undo(edit self) {
   claim never panics
   claim @running is none
-  claim if (old @running)?.has_moved != false and (old @past).last() is some(kept) {
+  claim if old @running is none | some(Running { has_moved: true, .. })
+      and (old @past).last() is some(kept) {
     @game == kept.game
       and @past.size == (old @past).size - 1
       and comes_back_to(@phase, @game.board, kept.intended)
@@ -19,12 +26,13 @@ pub fn App.undo(edit self) {
     @game == old @game
   }
 
-  // A plan that hasn't moved yet is still on the turn that it began in.
-  if @running?.has_moved != false {
-    Snapshot { game, last_deeds, intended } = @past.pop() else return
-    (@game, @last_deeds, @intended) = (game, last_deeds, intended)
+  state = match @running.take() {
+    // A plan that hasn't moved yet is still on the turn that it began in, so it's only called off.
+    some(plan) if not plan.has_moved => @snapshot()
+    some(_) => @past.pop() else panic("a plan's first move is saved")
+    none => @past.pop() else return
   }
 
-  (@is_on_autopilot, @running) = (false, none)
-  @phase = opening_phase(@game, @skill, @is_on_autopilot, @intended, @running)
+  @is_on_autopilot = false
+  @start_turn(state, running: none)
 }
