@@ -46,9 +46,8 @@ pub fn App.can_pass(self) -> Bool { @phase is :aiming(_) | :planning(_, _) and @
 pub fn App.pass(edit self) {
   claim never panics
 
-  // A pass changes no square of the map, and neither score.
+  // A pass changes no square of the map, and so neither score.
   claim @game.board == (old @game).board
-  claim every player: Player { @game.board.score(player) == (old @game).board.score(player) }
 
   claim if old @phase is :aiming(_) | :planning(_, _) and @game.board.has_room(:rival) {
     @game.turn == :rival and @intended == :nothing and @is_under_way()

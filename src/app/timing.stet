@@ -1,13 +1,13 @@
 // How a move that the user only watches is shown, a beat at a time, and then made.
 part of app
 
-// How long a move stays on show once it's fully open, and before it's played.
+// How long a move stays on show once all of it is drawn, and before it's played.
 const pause_beats = 7
 
 // When the user has no turn coming, a long pause is only tedious.
 const hurried_pause_beats = 2
 
-// Moves the computer's turn along, or a plan's. An unfolding opens by a row at each beat.
+// Moves the computer's turn along, or a plan's. An unfolding spreads by a row at each beat.
 pub fn App.beat(edit self) {
   claim never panics
 
@@ -29,10 +29,10 @@ pub fn App.beat(edit self) {
     }
 
   :watching(player, move, beats) = @phase else return
-  opening = if move is :unfold(strip) { Int(strip.depth) } else { 1 }
+  beats_to_show = if move is :unfold(strip) { Int(strip.depth) } else { 1 }
   is_hurried = @is_on_autopilot or not @game.board.has_room(:you)
   pause = if is_hurried { hurried_pause_beats } else { pause_beats }
-  if beats < opening + pause {
+  if beats < beats_to_show + pause {
     @phase = :watching(player, move, beats + 1)
   } else {
     @play(player, move) catch _ { panic("the computer only chooses legal moves") }
