@@ -97,7 +97,8 @@ fn handle_turn(edit app: App) {
   }
 }
 
-fn aiming_keys(edit app: App) {
+// The keys that do the same whether the user is aiming or looking at plans.
+fn browsing_keys(edit app: App) {
   for direction in Direction.all {
     if ui.is_pressed(arrow_key(direction)) { app.face(direction) }
   }
@@ -106,12 +107,22 @@ fn aiming_keys(edit app: App) {
   if ui.is_pressed(:tab, mods: :shift) { app.step_through_edges(-1) }
   if is_any_pressed([:char('+'), :char('=')]) { app.deepen(1) }
   if is_any_pressed([:char('-'), :char('_')]) { app.deepen(-1) }
-  if is_any_pressed([:enter, :char(' ')]) { app.unfold() }
   if ui.is_pressed(:char('s')) { app.pick_up_scissors() }
-  if ui.is_pressed(:char('p')) { app.show_plans() }
   if ui.is_pressed(:char('x')) { app.pass() }
   if ui.is_pressed(:char('h')) { app.hint() }
   if ui.is_pressed(:char('f')) { app.set_autopilot(true) }
+}
+
+fn aiming_keys(edit app: App) {
+  browsing_keys(edit app)
+  if is_any_pressed([:enter, :char(' ')]) { app.unfold() }
+  if ui.is_pressed(:char('p')) { app.show_plans() }
+}
+
+fn planning_keys(edit app: App) {
+  browsing_keys(edit app)
+  if is_any_pressed([:enter, :char(' ')]) { app.start_plan() }
+  if is_any_pressed([:escape, :char('p')]) { app.leave_plans() }
 }
 
 fn snipping_keys(edit app: App) {
@@ -121,27 +132,6 @@ fn snipping_keys(edit app: App) {
 
   if is_any_pressed([:enter, :char(' ')]) { app.snip() }
   if is_any_pressed([:escape, :char('s')]) { app.put_down_scissors() }
-}
-
-fn planning_keys(edit app: App) {
-  for direction in Direction.all {
-    if ui.is_pressed(arrow_key(direction)) { app.face_plan(direction) }
-  }
-
-  if ui.is_pressed(:tab) { app.step_through_plans(1) }
-  if ui.is_pressed(:tab, mods: :shift) { app.step_through_plans(-1) }
-  if is_any_pressed([:char('+'), :char('=')]) { app.deepen_plan(1) }
-  if is_any_pressed([:char('-'), :char('_')]) { app.deepen_plan(-1) }
-  if is_any_pressed([:enter, :char(' ')]) { app.start_plan() }
-  if ui.is_pressed(:char('h')) { app.hint_plan() }
-  if is_any_pressed([:escape, :char('p')]) { app.leave_plans() }
-  if ui.is_pressed(:char('s')) {
-    app.leave_plans()
-    app.pick_up_scissors()
-  }
-
-  if ui.is_pressed(:char('x')) { app.pass() }
-  if ui.is_pressed(:char('f')) { app.set_autopilot(true) }
 }
 
 // A box that's as wide as the playing screen, so that no piece of a word shows beside it.

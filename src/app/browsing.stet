@@ -4,56 +4,89 @@ part of app
 // One place on or back in a list.
 pub type Steps = Int where -1 <= it <= 1
 
+// An aim or a plan that the user can turn to, with the phase that shows it.
+data Candidate { strip: Strip, phase: Phase }
+
+fn aiming_at(strip: Strip) -> Candidate { Candidate { strip, phase: :aiming(strip) } }
+
+fn looking_at(plan: Plan, aimed: Strip) -> Candidate {
+  Candidate { strip: plan.strip, phase: :planning(aimed, plan) }
+}
+
 pub fn App.choices(self) -> List<Strip> { aim.choices(@game.board, :you) }
 pub fn App.plan_choices(self) -> List<Plan> { planner.choices(@game.board) }
 
-// The place in a list that's `steps` on from the present one, or the first if there's no present
-// one.
-fn next_place(present: Size?, steps: Steps, size: Size) -> Size {
-  proved require size > 0
+// Aims and plans are browsed in the same way, and differ only in this list and the next. This one
+// has each edge, or each stretch, at its best depth.
+fn App.each_edge(self) -> List<Candidate> {
+  claim every candidate in result { @can_turn_to(candidate.phase) }
 
-  (present.map(index => index + steps) else 0).floor_mod(size)
+  match @phase {
+    :aiming(_) => @choices().map(aiming_at)
+    :planning(aimed, _) => @plan_choices().map(plan => looking_at(plan, aimed))
+    :snipping(_, _) | :watching(_, _, _) | :over => []
+  }
 }
 
-fn App.cycle(edit self, choices: [Strip], steps: Steps) {
-  proved require every choice in choices { aim.can_aim_at(@game.board, :you, choice) }
+// The edge or the stretch that's on show, at each depth that's on offer.
+fn App.each_depth(self) -> List<Candidate> {
+  claim every candidate in result { @can_turn_to(candidate.phase) }
 
-  :aiming(strip) = @phase else return
-  if choices.is_empty() { return }
-  present = choices.find_where(choice => choice.edge == strip.edge)
-  @phase = :aiming(choices[next_place(present, steps, choices.size)])
+  match @phase {
+    :aiming(strip) => aim.strips_behind(@game.board, :you, strip.edge).map(aiming_at)
+    :planning(aimed, shown) => {
+      planner.depths(@game.board, shown.strip.edge).map(plan => looking_at(plan, aimed))
+    }
+    :snipping(_, _) | :watching(_, _, _) | :over => []
+  }
+}
+
+fn App.browsed_strip(self) -> Strip? {
+  if @phase is :aiming(strip) | :planning(_, Plan { strip, .. }) { strip } else { none }
+}
+
+// Goes `steps` on from the edge that's on show, or to the first candidate if that isn't among them.
+fn App.cycle(edit self, candidates: [Candidate], steps: Steps) {
+  proved require every candidate in candidates { @can_turn_to(candidate.phase) }
+
+  shown = @browsed_strip() else return
+  if candidates.is_empty() { return }
+  present = candidates.find_where(candidate => candidate.strip.edge == shown.edge)
+  next = present.map(index => index + steps) else 0
+  @phase = candidates[next.floor_mod(candidates.size)].phase
 }
 
 pub fn App.step_through_edges(edit self, steps: Steps) {
   claim never panics
-  claim @game == old @game
+  claim @has_only_looked(old self)
 
-  @cycle(@choices(), steps)
+  @cycle(@each_edge(), steps)
 }
 
-// Aims at the next edge that faces this way, if there is one.
+// Shows the next edge or plan that faces this way, if there is one.
 pub fn App.face(edit self, direction: Direction) {
   claim never panics
-  claim @game == old @game
+  claim @has_only_looked(old self)
 
-  @cycle(@choices().filter(choice => choice.edge.facing == direction), 1)
+  @cycle(@each_edge().filter(candidate => candidate.strip.edge.facing == direction), 1)
 }
 
-// Makes the strip deeper, or thinner if `steps` is negative, as far as there's cloth.
+// Shows the next depth that's on offer, or the one before if `steps` is negative.
 pub fn App.deepen(edit self, steps: Steps) {
   claim never panics
-  claim @game == old @game
+  claim @has_only_looked(old self)
 
-  :aiming(strip) = @phase else return
-  strips = aim.strips_behind(@game.board, :you, strip.edge)
-  index = strips.find(strip) else panic("the aim is always one of its edge's strips")
-  if strips.get(index + steps) is some(next) { @phase = :aiming(next) }
+  shown = @browsed_strip() else return
+  ahead = @each_depth().filter(candidate => steps * candidate.strip.depth > steps * shown.depth)
+  if ahead.min_by(candidate => steps * candidate.strip.depth) is some(next) { @phase = next.phase }
 }
 
-// Aims at the unfolding that the computer would make, or shows its whole plan if it would snip.
+// Shows the whole plan that the computer would choose. If the user is aiming and it needs no snip,
+// they just aim at it.
 pub fn App.hint(edit self) {
   claim never panics
   claim identical(self, App { ..old self, phase: @phase })
+  claim if old @phase is not :aiming(_) { @has_only_looked(old self) }
 
   // Either the unfolding needs no snip, or it's shown as a plan, which lists all that it needs.
   claim if old @phase is :aiming(aimed) {
@@ -64,11 +97,12 @@ pub fn App.hint(edit self) {
     }
   }
 
-  :aiming(aimed) = @phase else return
+  :aiming(aimed) | :planning(aimed, _) = @phase else return
   plan = computer_plan(@game.board, :you, @skill)
-  @phase = match plan.first_move() {
-    :unfold(strip) => :aiming(strip)
-    :snip(_) => :planning(aimed, planner.in_playing_order(plan))
+  @phase = if @phase is :aiming(_) and plan.snips.is_empty() {
+    :aiming(plan.strip)
+  } else {
+    :planning(aimed, planner.in_playing_order(plan))
   }
 }
 
@@ -88,58 +122,13 @@ pub fn App.leave_plans(edit self) {
   if @phase is :planning(strip, _) { @phase = :aiming(strip) }
 }
 
-fn App.cycle_plans(edit self, choices: [Plan], steps: Steps) {
-  proved require every choice in choices { choice.is_sound(@game.board, :you) }
-
-  :planning(strip, plan) = @phase else return
-  if choices.is_empty() { return }
-  present = choices.find_where(choice => choice.strip.edge == plan.strip.edge)
-  @phase = :planning(strip, choices[next_place(present, steps, choices.size)])
-}
-
-pub fn App.step_through_plans(edit self, steps: Steps) {
-  claim never panics
-  claim @has_only_looked(old self)
-
-  @cycle_plans(@plan_choices(), steps)
-}
-
-// Shows the next plan that faces this way, if there is one.
-pub fn App.face_plan(edit self, direction: Direction) {
-  claim never panics
-  claim @has_only_looked(old self)
-
-  @cycle_plans(@plan_choices().filter(choice => choice.strip.edge.facing == direction), 1)
-}
-
-// Shows the same stretch at the next depth on offer, or the one before if `steps` is negative.
-pub fn App.deepen_plan(edit self, steps: Steps) {
-  claim never panics
-  claim @has_only_looked(old self)
-
-  :planning(strip, plan) = @phase else return
-  ahead = planner.depths(@game.board, plan.strip.edge)
-    .filter(other => steps * other.strip.depth > steps * plan.strip.depth)
-  if ahead.min_by(other => steps * other.strip.depth) is some(next) {
-    @phase = :planning(strip, next)
-  }
-}
-
-// Shows the whole plan that the computer would choose.
-pub fn App.hint_plan(edit self) {
-  claim never panics
-  claim @has_only_looked(old self)
-
-  :planning(strip, _) = @phase else return
-  @phase = :planning(strip, planner.in_playing_order(computer_plan(@game.board, :you, @skill)))
-}
-
-// The scissors start on the first square that's in the strip's way, or else in its middle.
+// The scissors are for the aim, even if a plan is on show. They start on the first square that's in
+// its way, or else in its middle.
 pub fn App.pick_up_scissors(edit self) {
   claim never panics
   claim @game == old @game
 
-  :aiming(strip) = @phase else return
+  :aiming(strip) | :planning(strip, _) = @phase else return
   aim.Preview { clear, snags } = aim.preview(@game.board, :you, strip)
   @phase = :snipping(strip, snags.first() else clear[clear.size / 2])
 }

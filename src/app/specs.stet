@@ -35,12 +35,22 @@ spec fn comes_back_to(phase: Phase, board: Board, intended: Intent) -> Bool {
   phase == :aiming(wanted) or not aim.can_aim_at(board, :you, wanted)
 }
 
-// Whether nothing has changed but which plan is on show, not even the aim to go back to.
-spec fn App.has_only_looked(self, before: App) -> Bool {
-  identical(self, App { ..before, phase: @phase }) and match before.phase {
-    :planning(strip, _) => @phase is :planning(kept, _) and kept == strip
-    else => @phase == before.phase
+// Whether the phases differ only in which strip is aimed at, or only in which plan is on show.
+spec fn is_another_look(after: Phase, before: Phase) -> Bool {
+  match before {
+    :aiming(_) => after is :aiming(_)
+    :planning(strip, _) => after is :planning(kept, _) and kept == strip
+    else => after == before
   }
+}
+
+spec fn App.can_turn_to(self, phase: Phase) -> Bool {
+  suits(phase, @game) and is_another_look(phase, @phase)
+}
+
+// Whether nothing has changed but what's on show. Among the plans, not even the aim has.
+spec fn App.has_only_looked(self, before: App) -> Bool {
+  identical(self, App { ..before, phase: @phase }) and is_another_look(@phase, before.phase)
 }
 
 // Whether the two differ in nothing but whether the user is being asked about quitting.
