@@ -1,7 +1,7 @@
 // The strips that a player can point at, and what each would do.
 import ./board { Board, Player }
 import ./geometry { Depth, Edge, Square, Strip, map_width }
-import ./plans { cloth_behind, crossing, ends_in_cloth, greatest_depth, has_open_lane, stretches }
+import ./hem { cloth_behind, crossing, ends_in_cloth, greatest_depth, has_open_lane }
 
 part proofs/aim
 
@@ -121,8 +121,8 @@ fn faces_meadow(board: Board, player: Player, edge: Edge) -> Bool {
 }
 
 pub spec fn is_offered(board: Board, player: Player, edge: Edge) -> Bool {
-  plans.is_inland(edge)
-    and plans.is_stretch(board, player, :any_hem, edge)
+  hem.is_inland(edge)
+    and hem.is_span(board, player, :any_hem, edge)
     and has_open_lane(board, player, edge)
 }
 
@@ -136,7 +136,7 @@ pub proof fn only_edges_are_offered(board: Board, player: Player, edge: Edge) {
   claim board.has_edge(player, edge)
   claim can_aim_at(board, player, Strip { edge, depth: 1 })
 
-  prove plans.is_in_row(edge, 0, edge.behind(edge.first, 0))
+  prove hem.is_in_row(edge, 0, edge.behind(edge.first, 0))
 }
 
 pub proof fn a_legal_edge_is_offered(board: Board, player: Player, strip: Strip) {
@@ -203,8 +203,8 @@ pub fn choices(board: Board, player: Player) -> List<Strip> {
 
   claim if board.has_room(player) { not result.is_empty() }
 
-  proof plans.room_means_a_run(board, player, :any_hem)
-  edges = stretches(board, player, :any_hem).filter(edge => faces_meadow(board, player, edge))
+  proof hem.room_means_a_run(board, player, :any_hem)
+  edges = hem.spans(board, player, :any_hem).filter(edge => faces_meadow(board, player, edge))
 
   // This step keeps the proof quick.
   prove every edge: Edge { edges.has(edge) == is_offered(board, player, edge) }
@@ -222,7 +222,7 @@ spec fn lies_within(inner: Edge, outer: Edge) -> Bool {
 
 // Whether this would be an edge on offer but for lanes with no cloth at its ends.
 spec fn has_loose_ends(board: Board, player: Player, edge: Edge) -> Bool {
-  plans.is_inland(edge)
+  hem.is_inland(edge)
     and has_open_lane(board, player, edge)
     and not board.has_hem(player, edge, edge.first - 1)
     and not board.has_hem(player, edge, edge.last + 1)
@@ -245,19 +245,19 @@ pub fn nearest(board: Board, player: Player, wanted: Strip) -> Strip? {
   }
 
   if not faces_meadow(board, player, wanted.edge) { return none }
-  hem = cloth_behind(board, player, wanted.edge, 0)
+  front_row = cloth_behind(board, player, wanted.edge, 0)
   wide_enough = choices(board, player).filter(choice => {
     choice.edge.facing == wanted.edge.facing
-      and hem.all(square => Strip { ..choice, depth: 1 }.has(square))
+      and front_row.all(square => Strip { ..choice, depth: 1 }.has(square))
   })
 
   spec is_on_offer = can_aim_at(board, player, wanted)
   prove if is_on_offer {
-    hem.has(wanted.edge.behind(wanted.edge.first, 0))
-      and hem.has(wanted.edge.behind(wanted.edge.last, 0))
+    front_row.has(wanted.edge.behind(wanted.edge.first, 0))
+      and front_row.has(wanted.edge.behind(wanted.edge.last, 0))
   }
 
-  prove every square in hem { Strip { ..wanted, depth: 1 }.has(square) }
+  prove every square in front_row { Strip { ..wanted, depth: 1 }.has(square) }
   prove if is_on_offer {
     any choice in wide_enough { choice.edge == wanted.edge }
   }
@@ -267,8 +267,9 @@ pub fn nearest(board: Board, player: Player, wanted: Strip) -> Strip? {
     lies_within(closest.edge, wanted.edge)
   } by {
     spec tight = trimmed(board, player, wanted.edge)
-    prove hem.has(wanted.edge.behind(tight.first, 0)) and hem.has(wanted.edge.behind(tight.last, 0))
-    prove every square in hem { Strip { edge: tight, depth: 1 }.has(square) }
+    prove front_row.has(wanted.edge.behind(tight.first, 0))
+      and front_row.has(wanted.edge.behind(tight.last, 0))
+    prove every square in front_row { Strip { edge: tight, depth: 1 }.has(square) }
     prove any choice in wide_enough { choice.edge == tight }
     prove closest.edge == tight
   }

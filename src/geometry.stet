@@ -26,7 +26,7 @@ pub type Line = Int where 0 <= it <= map_width
 pub type Lane = Int where 0 <= it < map_width
 pub type Depth = Int where 1 <= it <= map_width
 
-// A stretch of a grid line, from lane `first` to lane `last`. Cloth unfolds the way that it faces.
+// A piece of a grid line, from lane `first` to lane `last`. Cloth unfolds the way that it faces.
 pub data Edge { facing: Direction, line: Line, first: Lane, last: Lane }
 
 // The square in this lane that's `distance` squares in front of the edge. 0 touches the edge.

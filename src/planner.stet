@@ -1,6 +1,7 @@
 // The plans that the user can choose from, and the order that they come in.
 import ./board { Board }
 import ./geometry { Edge, map_height, map_width }
+import ./hem
 import ./plans { Plan }
 
 // No plan could snip more than the whole map.
@@ -19,7 +20,7 @@ pub fn in_playing_order(plan: Plan) -> Plan {
 
 // A stretch's plan at each depth that's on offer, thinnest first.
 pub fn depths(board: Board, stretch: Edge) -> List<Plan> {
-  proved require plans.is_inland(stretch) and plans.is_stretch(board, :you, :open_hem, stretch)
+  proved require plans.is_stretch(board, :you, stretch)
   claim every plan in result { plan.strip.edge == stretch and plan.is_sound(board, :you) }
   claim not result.is_empty()
 
@@ -34,7 +35,7 @@ fn rank(plan: Plan) -> (F64, Int) {
 }
 
 fn at_best_depth(board: Board, stretch: Edge) -> Plan {
-  proved require plans.is_inland(stretch) and plans.is_stretch(board, :you, :open_hem, stretch)
+  proved require plans.is_stretch(board, :you, stretch)
   claim result.strip.edge == stretch and result.is_sound(board, :you)
 
   depths(board, stretch).min_by(rank) else panic("a stretch's first row covers something")
@@ -45,15 +46,13 @@ pub fn choices(board: Board) -> List<Plan> {
   claim never panics
   claim every plan in result { plan.is_sound(board, :you) }
   claim every edge: Edge {
-    if plans.is_inland(edge) and plans.is_stretch(board, :you, :open_hem, edge) {
+    if plans.is_stretch(board, :you, edge) {
       any plan in result { plan.strip.edge == edge }
     }
   }
 
   claim if board.has_room(:you) { not result.is_empty() }
 
-  proof plans.room_means_a_run(board, :you, :open_hem)
-  plans.stretches(board, :you, :open_hem)
-    .map(stretch => at_best_depth(board, stretch))
-    .sorted_by(rank)
+  proof hem.room_means_a_run(board, :you, :open_hem)
+  plans.stretches(board, :you).map(stretch => at_best_depth(board, stretch)).sorted_by(rank)
 }

@@ -7,7 +7,7 @@ spec fn trimmed(board: Board, player: Player, edge: Edge) -> Edge {
   decreases edge.last - edge.first
   claim is_offered(board, player, result) and lies_within(result, edge)
   claim every square: Square {
-    if plans.is_in_row(edge, 0, square) and board.at(square).is_cloth_of(player) {
+    if hem.is_in_row(edge, 0, square) and board.at(square).is_cloth_of(player) {
       Strip { edge: result, depth: 1 }.has(square)
     }
   }
