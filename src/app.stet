@@ -5,7 +5,7 @@ import ./board { Board, Player }
 import ./county { County }
 import ./game { Game, Move, is_legal }
 import ./geometry { Depth, Direction, Square, Strip }
-import ./planner
+import ./plan_menu
 import ./plans { Plan }
 import ./rival { Skill }
 

@@ -40,6 +40,10 @@ pub fn stretches(board: Board, player: Player) -> List<Edge> {
 // Two snips are always enough to unfold something, so a player who has room has a plan.
 pub type SnipLimit = Int where it >= 2
 
+// At worst, a plan that's one deep snips a square in each lane of the map, and one past each end of
+// its stretch. With this many snips allowed, every stretch has a plan.
+const most_snips_at_depth_one = map_width + 2
+
 // Whether this is hem that runs on past one end of the edge.
 spec fn is_past_an_end(board: Board, player: Player, edge: Edge, square: Square) -> Bool {
   (square == edge.behind(edge.first - 1, 0) and board.has_hem(player, edge, edge.first - 1))
@@ -90,7 +94,7 @@ pub spec fn Plan.is_sound(self, board: Board, player: Player) -> Bool {
 pub fn plans_behind(board: Board, player: Player, edge: Edge, max_snips: SnipLimit) -> List<Plan> {
   proved require is_stretch(board, player, edge)
   claim every plan in result { plan.strip.edge == edge and plan.is_sound(board, player) }
-  claim if is_one_run(board, player, :open_hem, edge) or max_snips >= map_width + 2 {
+  claim if is_one_run(board, player, :open_hem, edge) or max_snips >= most_snips_at_depth_one {
     not result.is_empty()
   }
 
@@ -103,6 +107,8 @@ pub fn plans_behind(board: Board, player: Player, edge: Edge, max_snips: SnipLim
 
   spec is_all_open = is_one_run(board, player, :open_hem, edge)
   for distance in 0..greatest_depth(edge) {
+    // The prover can find this invariant, but only by a long search.
+    invariant every plan in found { plan.strip.edge == edge and plan.is_sound(board, player) }
     invariant snips.all_distinct(square => square)
     invariant every square: Square {
       snips.has(square) == needs_snip(board, player, edge, distance, square)
@@ -114,7 +120,7 @@ pub fn plans_behind(board: Board, player: Player, edge: Edge, max_snips: SnipLim
 
     invariant if distance == 0 {
       snips.size <= 2
-    } else if is_all_open or max_snips >= map_width + 2 {
+    } else if is_all_open or max_snips >= most_snips_at_depth_one {
       not found.is_empty()
     }
 

@@ -106,8 +106,8 @@ fn largest_plans(board: Board, player: Player) -> List<Plan> {
   plans.all(board, player, max_snips).sorted_by(plan => -F64(plan.gain()) / F64(plan.turns()))
 }
 
-// `gain` is how much the plan improves the player's outlook, for each turn that it takes.
-data Judged { plan: Plan, gain: F64 }
+// The improvement is in the player's outlook, for each turn that the plan takes.
+data Judged { plan: Plan, improvement: F64 }
 
 // The best comes first.
 fn judged_plans(board: Board, player: Player) -> List<Judged> {
@@ -117,10 +117,10 @@ fn judged_plans(board: Board, player: Player) -> List<Judged> {
   before = outlook(board, player)
   judged = largest_plans(board, player).first_items(shortlist_size).map(plan => {
     after = outlook(plan.board_after(board, player), player)
-    Judged { plan, gain: (after - before) / F64(plan.turns()) }
+    Judged { plan, improvement: (after - before) / F64(plan.turns()) }
   })
 
-  judged.sorted_by(each => -each.gain)
+  judged.sorted_by(each => -each.improvement)
 }
 
 fn keen_plan(board: Board, player: Player) -> Plan? {

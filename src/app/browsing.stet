@@ -14,7 +14,7 @@ fn looking_at(plan: Plan, aimed: Strip) -> Candidate {
 }
 
 pub fn App.choices(self) -> List<Strip> { aim.choices(@game.board, :you) }
-pub fn App.plan_choices(self) -> List<Plan> { planner.choices(@game.board) }
+pub fn App.plan_choices(self) -> List<Plan> { plan_menu.choices(@game.board) }
 
 // Aims and plans are browsed in the same way, and differ only in this list and the next. This one
 // has each edge, or each stretch, at its best depth.
@@ -35,7 +35,7 @@ fn App.each_depth(self) -> List<Candidate> {
   match @phase {
     :aiming(strip) => aim.strips_behind(@game.board, :you, strip.edge).map(aiming_at)
     :planning(aimed, shown) => {
-      planner.depths(@game.board, shown.strip.edge).map(plan => looking_at(plan, aimed))
+      plan_menu.depths(@game.board, shown.strip.edge).map(plan => looking_at(plan, aimed))
     }
     :snipping(_, _) | :watching(_, _, _) | :over => []
   }
@@ -102,7 +102,7 @@ pub fn App.hint(edit self) {
   @phase = if @phase is :aiming(_) and plan.snips.is_empty() {
     :aiming(plan.strip)
   } else {
-    :planning(aimed, planner.in_playing_order(plan))
+    :planning(aimed, plan_menu.in_playing_order(plan))
   }
 }
 

@@ -63,7 +63,7 @@ fn best_plan(board: Board) -> Plan {
   proved require board.has_room(:you)
   claim result.is_sound(board, :you)
 
-  planner.choices(board).first() else panic("a player with room has a plan")
+  plan_menu.choices(board).first() else panic("a player with room has a plan")
 }
 
 // What the computer would do. It plays the user's side keenly, whatever the rival's skill.

@@ -1,4 +1,5 @@
-// The plans that the user can choose from, and the order that they come in.
+// The plans that the user can choose from, and the order that they come in. `plans` finds them, for
+// this menu and for the computer.
 import ./board { Board }
 import ./geometry { Edge, map_height, map_width }
 import ./hem
