@@ -213,7 +213,7 @@ pub fn choices(board: Board, player: Player) -> List<Strip> {
 }
 
 // Whether the two face the same way from the same line, and `outer` has all of `inner`'s lanes.
-spec fn lies_within(inner: Edge, outer: Edge) -> Bool {
+pub spec fn lies_within(inner: Edge, outer: Edge) -> Bool {
   inner.facing == outer.facing
     and inner.line == outer.line
     and outer.first <= inner.first
@@ -221,7 +221,7 @@ spec fn lies_within(inner: Edge, outer: Edge) -> Bool {
 }
 
 // Whether this would be an edge on offer but for lanes with no cloth at its ends.
-spec fn has_loose_ends(board: Board, player: Player, edge: Edge) -> Bool {
+pub spec fn has_loose_ends(board: Board, player: Player, edge: Edge) -> Bool {
   hem.is_inland(edge)
     and has_open_lane(board, player, edge)
     and not board.has_hem(player, edge, edge.first - 1)
@@ -277,73 +277,4 @@ pub fn nearest(board: Board, player: Player, wanted: Strip) -> Strip? {
   prove if is_on_offer { closest.edge == wanted.edge }
   prove if is_on_offer { strips_behind(board, player, closest.edge).has(wanted) }
   strips_behind(board, player, closest.edge).last_where(strip => strip.depth <= wanted.depth)
-}
-
-// Whether the player's cloth in `after` is just what they had in `before`, less the hole.
-spec fn has_lost_only(after: Board, before: Board, player: Player, hole: Square) -> Bool {
-  every square: Square {
-    after.at(square).is_cloth_of(player)
-      == (square != hole and before.at(square).is_cloth_of(player))
-  }
-}
-
-// Whether `rest` copies the same cloth to the same squares as its part of the strip would have,
-// less the hole, and is refused only if one of those squares isn't open meadow.
-spec fn unfolds_what_is_left(
-  later: Board,
-  before: Board,
-  player: Player,
-  strip: Strip,
-  hole: Square,
-  rest: Strip,
-) -> Bool {
-  lies_within(rest.edge, strip.edge)
-    and every square: Square {
-      later.lifts(player, rest, square)
-        == (before.lifts(player, strip, square) and square != hole and rest.has(square))
-    }
-    and (later.refusal(player, rest) is none) == every square: Square {
-      if later.lifts(player, rest, square) { later.at(strip.edge.reflect(square)) == :meadow }
-    }
-}
-
-// What would be left to unfold of the strip, if this square of the player's cloth were snipped.
-pub fn left_after_snip(board: Board, player: Player, strip: Strip, hole: Square) -> Strip? {
-  proved require can_aim_at(board, player, strip) and board.at(hole).is_cloth_of(player)
-
-  // What's said to be left can be unfolded after the snip, whatever the other player then does,
-  // unless something lies where it would land.
-  claim if result is some(rest) {
-    every later: Board {
-      if has_lost_only(later, board, player, hole) {
-        unfolds_what_is_left(later, board, player, strip, hole, rest)
-      }
-    }
-  }
-
-  var snipped = copy board
-  snipped.snip(player, hole) catch _ { panic("the player's own cloth can be snipped") }
-
-  // From outside the strip, a snip just ahead of the lane past an end makes hem there, which takes
-  // away the corner. The wider strip would land on the molehill.
-  if not strip.has(hole) and not snipped.has_edge(player, strip.edge) { return none }
-  rest = if strip.has(hole) { try nearest(snipped, player, strip) } else { strip }
-  prove lies_within(rest.edge, strip.edge)
-      and rest.depth <= strip.depth
-      and snipped.has_edge(player, rest.edge) by {
-    if strip.has(hole) {
-      a_snip_inside_only_loosens_ends(board, snipped, player, strip, hole)
-      only_edges_are_offered(snipped, player, rest.edge)
-    }
-  }
-
-  prove every later: Board {
-    if has_lost_only(later, board, player, hole) {
-      unfolds_what_is_left(later, board, player, strip, hole, rest)
-    }
-  } by {
-    a_part_unfolds_what_is_left(later, snipped, board, player, strip, hole, rest)
-  }
-
-  rest
 }

@@ -4,6 +4,7 @@ import ./app { App }
 import ./board { Ground, Player }
 import ./geometry { Strip }
 import ./plans { Plan }
+import ./scissors
 
 table subject(player: Player) -> Str {
   :you   => "You"
@@ -102,6 +103,13 @@ pub fn headline(app: App) -> Text {
   }
 }
 
+table snip_advice(effect: scissors.Effect) -> Str {
+  :untouched   => ""
+  :holed(_)    => "When this strip unfolds, the hole will be repeated at []."
+  :narrowed(_) => "This cuts a corner off, so the strip will be narrower, and won't cover []."
+  :ruined      => "After this snip, the strip can't be unfolded."
+}
+
 pub fn advice(app: App) -> Text {
   claim never panics
 
@@ -111,14 +119,7 @@ pub fn advice(app: App) -> Text {
     }
     :aiming(_) if not app.can_undo() => "Yours is the red blanket. Press ? for the rules."
     :snipping(strip, hole) if app.game.board.at(hole).is_cloth_of(:you) => {
-      match aim.left_after_snip(app.game.board, :you, strip, hole) {
-        none => "After this snip, the strip can't be unfolded."
-        some(_) if not strip.has(hole) => ""
-        some(rest) if Strip { ..rest, depth: strip.depth }.has(hole) => {
-          "When this strip unfolds, the hole will be repeated at []."
-        }
-        some(_) => "This cuts a corner off, so the strip will be narrower, and won't cover []."
-      }
+      snip_advice(scissors.effect_of_snip(app.game.board, :you, strip, hole))
     }
     :planning(_, plan) => gain_line(plan)
     :watching(_, _, _) if app.running is some(plan) => {

@@ -6,6 +6,7 @@ import ./app { App }
 import ./board { Board, Ground, Player, Shade }
 import ./geometry { Direction, Square, Strip, map_height, map_width }
 import ./plans { Plan }
+import ./scissors
 
 // These include the hedge that runs around the map.
 pub const columns = 2 * (map_width + 2)
@@ -99,15 +100,14 @@ fn mark_strip(edit marks: Map<Square, Tile>, board: Board, player: Player, strip
   }
 }
 
-// Marks all that the snip takes out of the unfolding. At a corner, that's the hole's whole lane.
+// Marks all that the snip takes out of the unfolding.
 fn mark_snip(edit marks: Map<Square, Tile>, board: Board, strip: Strip, hole: Square) {
   proved require aim.can_aim_at(board, :you, strip) and board.at(hole).is_cloth_of(:you)
 
-  left = aim.left_after_snip(board, :you, strip, hole)
+  effect = scissors.effect_of_snip(board, :you, strip, hole)
   preview = aim.preview(board, :you, strip)
   for square in preview.clear + preview.snags {
-    is_kept = square != hole and left is some(rest) and rest.has(square)
-    if not is_kept { marks[landing(strip, square)] = tile("[]", black, white) }
+    if effect.loses(square) { marks[landing(strip, square)] = tile("[]", black, white) }
   }
 }
 
