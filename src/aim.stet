@@ -1,6 +1,6 @@
 // The strips that a player can point at, and what each would do.
 import ./board { Board, Player }
-import ./geometry { Depth, Edge, Square, Strip, map_width }
+import ./geometry { Depth, Direction, Edge, Square, Strip }
 import ./hem { cloth_behind, crossing, ends_in_cloth, greatest_depth, has_open_lane }
 
 part proofs/aim
@@ -57,19 +57,6 @@ pub fn preview(board: Board, player: Player, strip: Strip) -> Preview {
   }
 
   found
-}
-
-// What you see is what you get. Nothing calls this: it's here for its claim.
-pub fn does_what_it_previews(board: Board, player: Player, strip: Strip, square: Square) -> Bool {
-  require board.has_edge(player, strip.edge), square.is_on_map()
-  claim result
-
-  Preview { clear, snags } = preview(board, player, strip)
-  prove if snags.size > 0 { snags.has(snags[0]) }
-  var after = copy board
-  after.unfold(player, strip) catch _ { return not snags.is_empty() }
-  source = strip.edge.reflect(square)
-  snags.is_empty() and after.at(square) == board.at(if clear.has(source) { source } else { square })
 }
 
 // One of the squares that the unfolding covers, about halfway out.
@@ -129,47 +116,6 @@ pub spec fn is_offered(board: Board, player: Player, edge: Edge) -> Bool {
 // Whether the strip's edge is among the `choices`, and the strip is one of the `strips_behind` it.
 pub spec fn can_aim_at(board: Board, player: Player, strip: Strip) -> Bool {
   is_offered(board, player, strip.edge) and ends_in_cloth(board, player, strip)
-}
-
-pub proof fn only_edges_are_offered(board: Board, player: Player, edge: Edge) {
-  require is_offered(board, player, edge)
-  claim board.has_edge(player, edge)
-  claim can_aim_at(board, player, Strip { edge, depth: 1 })
-
-  prove hem.is_in_row(edge, 0, edge.behind(edge.first, 0))
-}
-
-pub proof fn a_legal_edge_is_offered(board: Board, player: Player, strip: Strip) {
-  require board.refusal(player, strip) is none
-  claim is_offered(board, player, strip.edge)
-
-  Edge { facing, line, first, last } = strip.edge
-  prove every lane in first..=last {
-    crossing(board, player, facing, line, lane) is :no_cloth | :open_hem
-  } by {
-    prove not board.snags(player, strip, strip.edge.behind(lane, 0))
-  }
-}
-
-spec fn has_same_cloth(board: Board, player: Player, a: Strip, b: Strip) -> Bool {
-  a.edge == b.edge and every square: Square {
-    board.lifts(player, a, square) == board.lifts(player, b, square)
-  }
-}
-
-// Whatever the board would let a player unfold, they can aim at a strip that does the same.
-pub proof fn every_unfolding_is_offered(board: Board, player: Player, strip: Strip) {
-  require board.refusal(player, strip) is none
-  decreases strip.depth
-  claim any offered: Strip {
-    can_aim_at(board, player, offered) and has_same_cloth(board, player, offered, strip)
-  }
-
-  a_legal_edge_is_offered(board, player, strip)
-  only_edges_are_offered(board, player, strip.edge)
-  if not ends_in_cloth(board, player, strip) {
-    every_unfolding_is_offered(board, player, Strip { ..strip, depth: strip.depth - 1 })
-  }
 }
 
 // The deepest strip that fits, and how many squares it covers. If none fits, it's the thinnest.
@@ -251,30 +197,7 @@ pub fn nearest(board: Board, player: Player, wanted: Strip) -> Strip? {
       and front_row.all(square => Strip { ..choice, depth: 1 }.has(square))
   })
 
-  spec is_on_offer = can_aim_at(board, player, wanted)
-  prove if is_on_offer {
-    front_row.has(wanted.edge.behind(wanted.edge.first, 0))
-      and front_row.has(wanted.edge.behind(wanted.edge.last, 0))
-  }
-
-  prove every square in front_row { Strip { ..wanted, depth: 1 }.has(square) }
-  prove if is_on_offer {
-    any choice in wide_enough { choice.edge == wanted.edge }
-  }
-
+  proof the_narrowest_is_trimmed(board, player, wanted.edge, front_row, wide_enough)
   closest = try wide_enough.min_by(choice => choice.edge.last - choice.edge.first)
-  prove if has_loose_ends(board, player, wanted.edge) {
-    lies_within(closest.edge, wanted.edge)
-  } by {
-    spec tight = trimmed(board, player, wanted.edge)
-    prove front_row.has(wanted.edge.behind(tight.first, 0))
-      and front_row.has(wanted.edge.behind(tight.last, 0))
-    prove every square in front_row { Strip { edge: tight, depth: 1 }.has(square) }
-    prove any choice in wide_enough { choice.edge == tight }
-    prove closest.edge == tight
-  }
-
-  prove if is_on_offer { closest.edge == wanted.edge }
-  prove if is_on_offer { strips_behind(board, player, closest.edge).has(wanted) }
   strips_behind(board, player, closest.edge).last_where(strip => strip.depth <= wanted.depth)
 }

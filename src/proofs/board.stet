@@ -1,4 +1,4 @@
-// The counting arguments behind the board's claims.
+// The counting arguments behind the board's claims, and why `has_room` is the right test.
 part of board
 
 pub proof fn each_square_counts_once() {
@@ -100,5 +100,55 @@ proof fn unfolding_adds_its_cloth(
   if owner == player {
     prove after.cloth_on_map(owner)
       == before.cloth_on_map(owner) + cloth_landing(before, player, strip)
+  }
+}
+
+pub proof fn meadow_means_room(board: Board, player: Player, square: Square, direction: Direction) {
+  require board.borders_meadow(player, square, direction)
+  claim board.has_room(player)
+}
+
+// Whether `after` is `before` with any number of holes snipped in either blanket.
+spec fn is_snipped_from(after: Board, before: Board) -> Bool {
+  every square: Square {
+    after.at(square) == before.at(square)
+      or (before.at(square) is :cloth(_, _) and after.at(square) == :molehill)
+  }
+}
+
+// Without room, no amount of snipping lets a player unfold.
+pub proof fn snipping_makes_no_room(board: Board, snipped: Board, player: Player, strip: Strip) {
+  require not board.has_room(player), is_snipped_from(snipped, board)
+  claim snipped.refusal(player, strip) is not none
+
+  corner = strip.edge.behind(strip.edge.first, 0)
+  prove not board.borders_meadow(player, corner, strip.edge.facing)
+  prove if snipped.has_edge(player, strip.edge) { snipped.snags(player, strip, corner) }
+}
+
+// With room, two snips are enough. They go on each side of a square that has meadow ahead of it,
+// which then unfolds by itself.
+pub proof fn two_snips_free_a_square(board: Board, snipped: Board, player: Player, edge: Edge) {
+  require edge.first == edge.last
+  require board.borders_meadow(player, edge.behind(edge.first, 0), edge.facing)
+  require every square: Square {
+    is_beside = square == edge.behind(edge.first - 1, 0) or square == edge.behind(edge.first + 1, 0)
+    ground = board.at(square)
+    snipped.at(square) == if is_beside and ground.is_cloth_of(player) { :molehill } else { ground }
+  }
+
+  claim snipped.refusal(player, Strip { edge, depth: 1 }) is none
+
+  strip = Strip { edge, depth: 1 }
+  freed = edge.behind(edge.first, 0)
+  prove snipped.at(freed).is_cloth_of(player) and snipped.at(edge.reflect(freed)) == :meadow
+  left = edge.behind(edge.first - 1, 0)
+  right = edge.behind(edge.first + 1, 0)
+  prove snipped.at(left) == :molehill or snipped.at(left) == board.at(left)
+  prove snipped.at(right) == :molehill or snipped.at(right) == board.at(right)
+  prove not snipped.at(left).is_cloth_of(player) and not snipped.at(right).is_cloth_of(player)
+  prove snipped.has_edge(player, edge)
+  prove every square: Square {
+    if strip.has(square) { square == freed }
   }
 }
