@@ -75,6 +75,30 @@ test "_, = and Space do as -, + and Enter do" {
   expect after.contains("Your rival unfolded 6 squares over Nether Crumpet.")
 }
 
+test "the first turn goes as README.md shows it" {
+  var picnic = Picnic.on_turn(1)
+  expect picnic.corner(8, 14)[7..].map(row => "{row.trim_end()}") == [
+    "    · · ·",
+    "· · ::::· ·",
+    "· · ::::::· · ·",
+    "· · ↓↓↓↓↓↓· · ·",
+    "    ░░░░░░",
+    "    ░░░░░░",
+    `    ░░░░  /\`,
+  ]
+
+  expect picnic.screen().contains("Edge 1 of 1 facing south, 3 deep: covers 8 squares.")
+  expect picnic.press("-").contains("covers 6 squares.")
+  _ = picnic.press("+\r")
+  expect picnic.wait().lines()[19..22].map(line => "{line.trim_end()}") == [
+    "You unfolded 8 squares over Upper Scone.",
+    "Your rival unfolded 6 squares over Nether Crumpet.",
+    "Edge 1 of 3 facing east, 3 deep: covers 12 squares.",
+  ]
+
+  expect picnic.scores() == (16, 14)
+}
+
 test "an arrow steps through the edges that face its way, and Tab through them all" {
   var picnic = Picnic.new(["~aa..", ".a~~~", "~a~~~", "~aa.."])
   expect picnic.screen().contains("Edge 1 of 3 facing east, 2 deep: covers 2 squares")
